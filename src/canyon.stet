@@ -1,30 +1,51 @@
 // Everything on the trail, and the only code that can move an oat or a coin. Turns are game's job.
-import ./trail { Place }
+import ./trail { Place, place_count }
 
 pub const max_load = 12
 pub const sack_weight = 2
+pub const max_price = 10
 
 // A carrier's position in `Canyon.carriers`, which is also the order of play.
 pub type Seat = Size
+pub type Amount = Int where 1 <= it <= max_load
+pub type Price = Int where 1 <= it <= max_price  // in coins for each oat
+
+pub data Store { oats: Size = 0, price: Price = 1 }
 
 pub data Carrier {
   name: Text,
   place: Place = :rim,
   oats: Size = 0,
-  sacks: List<Place> = [],  // where each sack on the mule is going
+  sacks: List<Place> = [],                                 // where each sack on the mule is going
+  stores: [Store; place_count] = [Store {}; place_count],  // one for each place, mostly empty
+  coins: Int = 0,                                          // negative for a debt
 }
 
-pub type Refusal = no_path(from: Place, to: Place) | too_few_oats(needed: Int, carried: Int)
+pub type Refusal =
+  | no_path(from: Place, to: Place)
+  | too_few_oats(needed: Int, carried: Int)
+  | too_heavy(room: Int)
+  | not_for_sale(available: Int)
+  | at_rim
 
 pub type Canyon {
   pub readonly carriers: List<Carrier>,
   pub readonly issued: Int = 0,
   pub readonly eaten: Int = 0,
 }
-  // Every oat issued is carried or eaten.
-  claim @issued == @carriers.sum(carrier => carrier.oats) + @eaten
+  // Every oat issued is carried, stored or eaten.
+  claim @issued
+    == @carriers.sum(carrier => carrier.oats + carrier.stores.sum(store => store.oats)) + @eaten
   // No mule exceeds its load.
   claim every carrier in @carriers { carrier.oats + sack_weight * carrier.sacks.size <= max_load }
+  // Oats leave a store only by being bought.
+  claim every method except [buy] { keeps_stores(old @carriers, @carriers) }
+
+spec fn keeps_stores(before: [Carrier], after: [Carrier]) -> Bool {
+  before.size <= after.size and every seat in 0..before.size {
+    every at in 0..place_count { after[seat].stores[at].oats >= before[seat].stores[at].oats }
+  }
+}
 
 pub fn Canyon.new() -> Canyon { Canyon { carriers: [] } }
 
@@ -32,6 +53,10 @@ pub fn Canyon.add_carrier(edit self, name: Str) { @carriers.push(Carrier { name 
 
 // The most oats that fit beside the mail.
 pub fn Carrier.max_oats(self) -> Int { max_load - sack_weight * @sacks.size }
+
+pub fn Carrier.room(self) -> Int { @max_oats() - @oats }
+
+pub fn Carrier.store_at(self, place: Place) -> Store { @stores[Int(place)] }
 
 // Takes one step. A mule that sets out from the rim first has the rest of its load filled with
 // oats.
@@ -48,4 +73,66 @@ pub fn Canyon.travel(edit self, seat: Seat, to: Place) {
   @eaten += needed
   carrier.oats = loaded - needed
   carrier.place = to
+}
+
+// Adds to the carrier's own store where they stand. The price applies to the whole store.
+pub fn Canyon.leave_store(edit self, seat: Seat, amount: Amount, price: Price) {
+  require seat < @carriers.size
+  claim if fails { self == old self }
+
+  edit carrier = @carriers[seat]
+  if carrier.place == :rim { fail Refusal.at_rim }
+  if carrier.oats < amount { fail Refusal.too_few_oats(amount, carrier.oats) }
+
+  carrier.oats -= amount
+  edit store = carrier.stores[Int(carrier.place)]
+  store.oats += amount
+  store.price = price
+}
+
+// Buys from the owner's store where the buyer stands, and returns the cost. An owner who buys their
+// own oats pays themselves, so it costs them nothing.
+pub fn Canyon.buy(edit self, buyer: Seat, owner: Seat, amount: Amount) -> Int {
+  require buyer < @carriers.size, owner < @carriers.size
+  spec before = old @carriers
+  spec here = Int(before[buyer].place)
+  spec offer = before[owner].stores[here]
+
+  // Anyone passing may buy whatever is there and fits.
+  claim succeeds
+    == (amount <= offer.oats
+      and before[buyer].oats + amount + sack_weight * before[buyer].sacks.size <= max_load)
+
+  // The buyer gets the oats, the owner gets the price of each, and nobody else's coins change.
+  claim if succeeds {
+    @carriers[buyer].oats == before[buyer].oats + amount
+      and @carriers[owner].stores[here].oats == offer.oats - amount
+      and result == amount * offer.price
+      and every seat in 0..before.size {
+        @carriers[seat].coins - before[seat].coins
+          == (if seat == owner { result } else { 0 }) - (if seat == buyer { result } else { 0 })
+      }
+  }
+
+  // Nobody loses oats from any other store.
+  claim every seat in 0..before.size {
+    every at in 0..place_count {
+      (seat == owner and at == here) or @carriers[seat].stores[at] == before[seat].stores[at]
+    }
+  }
+
+  claim if fails { self == old self }
+
+  place = @carriers[buyer].place
+  store = @carriers[owner].store_at(place)
+  room = @carriers[buyer].room()
+  if store.oats < amount { fail Refusal.not_for_sale(store.oats) }
+  if room < amount { fail Refusal.too_heavy(room) }
+
+  cost = amount * store.price
+  @carriers[owner].stores[Int(place)].oats -= amount
+  @carriers[owner].coins += cost
+  @carriers[buyer].oats += amount
+  @carriers[buyer].coins -= cost
+  cost
 }
