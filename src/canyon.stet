@@ -16,9 +16,11 @@ pub data Carrier {
   name: Text,
   place: Place = :rim,
   oats: Size = 0,
-  sacks: List<Place> = [],                                 // where each sack on the mule is going
+  sacks: List<Place> = [],  // where each sack on the mule is going
+  closed: List<Place> = [],  // places whose one sack has been delivered or abandoned
+  receipts: Int = 0,  // pay that becomes coins at the rim
   stores: [Store; place_count] = [Store {}; place_count],  // one for each place, mostly empty
-  coins: Int = 0,                                          // negative for a debt
+  coins: Int = 0,  // negative for a debt
 }
 
 pub type Refusal =
@@ -27,6 +29,9 @@ pub type Refusal =
   | too_heavy(room: Int)
   | not_for_sale(available: Int)
   | at_rim
+  | below_rim
+  | no_mail_waiting(Place)
+  | no_sack(Place)
 
 pub type Canyon {
   pub readonly carriers: List<Carrier>,
@@ -73,6 +78,7 @@ pub fn Canyon.travel(edit self, seat: Seat, to: Place) {
   @eaten += needed
   carrier.oats = loaded - needed
   carrier.place = to
+  if to == :rim { carrier.coins += replace(edit carrier.receipts, 0) }
 }
 
 // Adds to the carrier's own store where they stand. The price applies to the whole store.
@@ -135,4 +141,52 @@ pub fn Canyon.buy(edit self, buyer: Seat, owner: Seat, amount: Amount) -> Int {
   @carriers[buyer].oats += amount
   @carriers[buyer].coins -= cost
   cost
+}
+
+// Chooses the sacks for the next trip, in place of any that are on the mule. The mule eats any oats
+// from its last trip that no longer fit.
+pub fn Canyon.pack(edit self, seat: Seat, sacks: [Place]) {
+  require seat < @carriers.size
+  claim if fails { self == old self }
+
+  edit carrier = @carriers[seat]
+  if carrier.place != :rim { fail Refusal.below_rim }
+  if sacks.size * sack_weight > max_load { fail Refusal.too_heavy(max_load) }
+  for at, place in sacks {
+    if place == :rim or carrier.closed.has(place) or sacks[..at].has(place) {
+      fail Refusal.no_mail_waiting(place)
+    }
+  }
+
+  carrier.sacks = sacks
+  surplus = max(carrier.oats - carrier.max_oats(), 0)
+  carrier.oats -= surplus
+  @eaten += surplus
+}
+
+// Hands over the sack for the place where the carrier stands, and returns the pay on its receipt.
+pub fn Canyon.deliver(edit self, seat: Seat, is_first: Bool) -> Int {
+  require seat < @carriers.size
+  claim if succeeds {
+    result == (old @carriers)[seat].place.pay(is_first)
+      and @carriers[seat].receipts == (old @carriers)[seat].receipts + result
+  }
+
+  claim if fails { self == old self }
+
+  place = @carriers[seat].place
+  @unload_sack(seat, place)
+  pay = place.pay(is_first)
+  @carriers[seat].receipts += pay
+  pay
+}
+
+// Takes a sack off the mule for good.
+pub fn Canyon.unload_sack(edit self, seat: Seat, address: Place) {
+  require seat < @carriers.size
+  claim if fails { self == old self }
+
+  edit carrier = @carriers[seat]
+  at = carrier.sacks.find(address) else fail Refusal.no_sack(address)
+  carrier.closed.push(carrier.sacks.remove(at))
 }

@@ -68,3 +68,64 @@ test "nobody stores oats that they lack, or buys oats that aren't there or don't
   expect canyon.buy(bob, ann, 6) fails :not_for_sale(5)
   expect canyon.buy(bob, ann, 2) fails :too_heavy(1)
 }
+
+test "mail takes room from oats, and is paid for at the rim" {
+  var canyon = two_carriers()
+  canyon.pack(ann, [:juniper, :mine])
+  canyon.travel(ann, :juniper)
+  expect canyon.carriers[ann].oats == 7
+  expect canyon.deliver(ann, true) == 6
+  canyon.travel(ann, :mine)
+  expect canyon.deliver(ann, false) == 9
+  canyon.travel(ann, :juniper)
+  expect (canyon.carriers[ann].receipts, canyon.carriers[ann].coins) == (15, 0)
+
+  canyon.travel(ann, :rim)
+  expect (canyon.carriers[ann].receipts, canyon.carriers[ann].coins) == (0, 15)
+}
+
+test "each carrier has one sack for each place" {
+  var canyon = two_carriers()
+  expect canyon.pack(ann, [:mine, :mine]) fails :no_mail_waiting(:mine)
+  expect canyon.pack(ann, [:rim]) fails :no_mail_waiting(:rim)
+  canyon.pack(ann, [:juniper, :mine])
+  canyon.travel(ann, :juniper)
+  _ = canyon.deliver(ann, true)
+  canyon.unload_sack(ann, :mine)
+  expect canyon.deliver(ann, true) fails :no_sack(:juniper)
+  expect canyon.pack(ann, [:echo]) fails :below_rim
+
+  canyon.travel(ann, :rim)
+  expect canyon.pack(ann, [:juniper]) fails :no_mail_waiting(:juniper)
+  expect canyon.pack(ann, [:mine]) fails :no_mail_waiting(:mine)
+  canyon.pack(bob, [:juniper, :mine])
+}
+
+test "a mule eats the oats that new mail leaves no room for" {
+  var canyon = two_carriers()
+  canyon.walk(ann, [:juniper, :rim])
+  canyon.pack(ann, [:juniper, :mine, :echo])
+  expect (canyon.carriers[ann].oats, canyon.eaten) == (6, 6)
+  expect canyon.pack(ann, Place.all[1..8]) fails :too_heavy(12)
+
+  canyon.pack(ann, Place.all[1..7])
+  expect canyon.travel(ann, :juniper) fails :too_few_oats(1, 0)
+}
+
+test "one load isn't enough for the bottom and back, but a store on the way makes it so" {
+  expect Place.bottom.depth * (trail.descent_oats + trail.climb_oats) > max_load
+
+  var canyon = two_carriers()
+  canyon.walk(ann, [:juniper, :spring])
+  canyon.leave_store(ann, 5, 10)
+  canyon.walk(ann, [:juniper, :rim])
+  canyon.pack(ann, [:bottom])
+  canyon.walk(ann, [:juniper, :spring])
+  _ = canyon.buy(ann, ann, 2)
+  canyon.walk(ann, [:cave, :narrows, :bottom])
+  _ = canyon.deliver(ann, true)
+  canyon.walk(ann, [:dunes, :terrace, :spring])
+  _ = canyon.buy(ann, ann, 3)
+  canyon.walk(ann, [:overlook, :rim])
+  expect (canyon.carriers[ann].coins, canyon.carriers[ann].oats) == (70, 0)
+}

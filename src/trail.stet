@@ -1,8 +1,10 @@
-// The canyon's map: its places, the paths between them, and what a step eats.
+// The canyon's map: its places, the paths between them, what a step eats and what mail pays.
 
 pub const place_count = 12
 pub const descent_oats = 1
 pub const climb_oats = 2
+const pay_by_depth = [0, 4, 9, 18, 34, 60]
+const bonus_per_depth = 2
 
 // Each name begins with a different letter, so that players can type just that.
 pub table Place | depth: Int {
@@ -56,3 +58,13 @@ pub fn Place.neighbors(self) -> List<Place> {
 
 // The oats that it takes to climb straight to the rim.
 pub fn Place.oats_to_rim(self) -> Int { @depth * climb_oats }
+
+// What a delivery earns. The first mail of the season at a place earns more.
+pub fn Place.pay(self, is_first: Bool) -> Int {
+  pay_by_depth[@depth] + if is_first { @depth * bonus_per_depth } else { 0 }
+}
+
+// A deeper delivery always pays more, whoever was first.
+claim every deep: Place, shallow: Place, deep_is_first: Bool, shallow_is_first: Bool {
+  if deep.depth > shallow.depth { deep.pay(deep_is_first) > shallow.pay(shallow_is_first) }
+}
