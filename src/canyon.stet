@@ -1,4 +1,5 @@
 // Everything on the trail, and the only code that can move an oat or a coin. Turns are game's job.
+import ./route
 import ./trail { Place, place_count }
 
 pub const max_load = 12
@@ -189,4 +190,23 @@ pub fn Canyon.unload_sack(edit self, seat: Seat, address: Place) {
   edit carrier = @carriers[seat]
   at = carrier.sacks.find(address) else fail Refusal.no_sack(address)
   carrier.closed.push(carrier.sacks.remove(at))
+}
+
+// No route home works with the feed that's now in everyone's stores.
+pub spec fn Canyon.is_stranded(self, seat: Seat) -> Bool {
+  carrier = @carriers.get(seat) else return false
+  feed = range_list(0, place_count).map(at => @carriers.sum(owner => owner.stores[at].oats))
+  route.is_stranded(carrier.place, carrier.oats, feed)
+}
+
+// Returns the places on a shortest way home. Following it may mean abandoning mail to make room.
+pub fn Canyon.way_home(self, seat: Seat) -> List<Place>? {
+  require seat < @carriers.size
+  claim (result is none) == @is_stranded(seat)
+
+  var feed: [Size; place_count] = [0; place_count]
+  for at in 0..place_count { feed[at] = @carriers.sum(owner => owner.stores[at].oats) }
+  prove feed == range_list(0, place_count).map(at => @carriers.sum(owner => owner.stores[at].oats))
+  carrier = @carriers[seat]
+  route.way_home(route.Position { place: carrier.place, oats: carrier.oats, feed })
 }

@@ -129,3 +129,62 @@ test "one load isn't enough for the bottom and back, but a store on the way make
   canyon.walk(ann, [:overlook, :rim])
   expect (canyon.carriers[ann].coins, canyon.carriers[ann].oats) == (70, 0)
 }
+
+// Ann ends at the cave with two oats, and needs all four in her store at the spring. Bob stands
+// beside that store.
+fn ann_counting_on_her_store() -> Canyon {
+  var canyon = two_carriers()
+  canyon.pack(ann, [:cave])
+  canyon.travel(ann, :juniper)
+  canyon.leave_store(ann, 1, 5)
+  canyon.travel(bob, :juniper)
+  _ = canyon.buy(bob, ann, 1)
+  canyon.travel(bob, :spring)
+  canyon.travel(ann, :spring)
+  canyon.leave_store(ann, 4, 5)
+  canyon.travel(ann, :cave)
+  _ = canyon.deliver(ann, true)
+  canyon
+}
+
+test "a purchase can strand the store's owner, and a new store can free them" {
+  var canyon = ann_counting_on_her_store()
+  expect canyon.way_home(ann) is some([:spring, :juniper, :rim])
+  _ = canyon.buy(bob, ann, 1)
+  expect canyon.way_home(ann) is none
+
+  canyon.travel(bob, :overlook)
+  canyon.leave_store(bob, 1, 10)
+  expect canyon.way_home(ann) is some([:spring, :overlook, :rim])
+}
+
+type Handful = Int where 0 <= it <= 4
+type Pile = Int where 0 <= it <= 20
+
+test "a real mule can follow the way home within its load" (
+  place: Place,
+  oats: Handful,
+  sack_count: Handful,
+  handfuls: [Handful; place_count],
+  pile: (Place, Pile),
+) {
+  var walker = Carrier { name: "ann", place, oats, sacks: Place.all[1..1 + sack_count] }
+  var seller = Carrier { name: "bob" }
+  for at in 1..place_count { walker.stores[at].oats = handfuls[at] }
+  seller.stores[Int(pile.0)].oats = pile.1
+  var canyon = Canyon { carriers: [walker, seller], issued: oats + handfuls[1..].sum() + pile.1 }
+
+  way = canyon.way_home(ann) else return
+  for address in Place.all[1..1 + sack_count] { canyon.unload_sack(ann, address) }
+  for to in way {
+    for owner in [ann, bob] {
+      carrier = canyon.carriers[ann]
+      amount = min(carrier.room(), canyon.carriers[owner].store_at(carrier.place).oats)
+      if amount > 0 { _ = canyon.buy(ann, owner, amount) }
+    }
+
+    canyon.travel(ann, to)
+  }
+
+  expect canyon.carriers[ann].place == :rim
+}
