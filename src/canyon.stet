@@ -5,6 +5,7 @@ import ./trail { Place, place_count }
 pub const max_load = 12
 pub const sack_weight = 2
 pub const max_price = 10
+pub const rescue_fee = 5
 
 // A carrier's position in `Canyon.carriers`, which is also the order of play.
 pub type Seat = Size
@@ -33,6 +34,12 @@ pub type Refusal =
   | below_rim
   | no_mail_waiting(Place)
   | no_sack(Place)
+  | not_stranded
+
+pub type Outlook =
+  | safe  // The mule carries enough oats to climb out.
+  | at_risk(oats_short: Int, stores: List<Place>)
+  | stranded
 
 pub type Canyon {
   pub readonly carriers: List<Carrier>,
@@ -209,4 +216,35 @@ pub fn Canyon.way_home(self, seat: Seat) -> List<Place>? {
   prove feed == range_list(0, place_count).map(at => @carriers.sum(owner => owner.stores[at].oats))
   carrier = @carriers[seat]
   route.way_home(route.Position { place: carrier.place, oats: carrier.oats, feed })
+}
+
+pub fn Canyon.outlook(self, seat: Seat) -> Outlook {
+  require seat < @carriers.size
+  claim (result is :stranded) == @is_stranded(seat)
+
+  way = @way_home(seat) else return :stranded
+  carrier = @carriers[seat]
+  oats_short = carrier.place.oats_to_rim() - carrier.oats
+  if oats_short <= 0 { return :safe }
+
+  stores =
+    Place.all.filter(place => (place == carrier.place or way.has(place)) and @has_feed(place))
+  :at_risk(oats_short, stores)
+}
+
+fn Canyon.has_feed(self, place: Place) -> Bool {
+  @carriers.any(owner => owner.store_at(place).oats > 0)
+}
+
+// The ranger tows a stranded mule to the rim. Its receipts are void, or a one-way trip would pay.
+pub fn Canyon.rescue(edit self, seat: Seat) {
+  require seat < @carriers.size
+  claim succeeds == (old self).is_stranded(seat)
+  claim if fails { self == old self }
+
+  if @way_home(seat) is not none { fail Refusal.not_stranded }
+  edit carrier = @carriers[seat]
+  carrier.place = :rim
+  carrier.receipts = 0
+  carrier.coins -= rescue_fee
 }

@@ -188,3 +188,25 @@ test "a real mule can follow the way home within its load" (
 
   expect canyon.carriers[ann].place == :rim
 }
+
+test "a carrier is at risk while counting on a store" {
+  var canyon = ann_counting_on_her_store()
+  expect canyon.outlook(ann) == :at_risk(4, [:spring])
+  expect canyon.outlook(bob) == :safe
+
+  canyon.travel(ann, :spring)
+  expect canyon.outlook(ann) == :at_risk(4, [:spring])
+  _ = canyon.buy(ann, ann, 4)
+  expect canyon.outlook(ann) == :safe
+}
+
+test "the ranger tows only the stranded, for a fee and their receipts" {
+  var canyon = ann_counting_on_her_store()
+  expect canyon.rescue(ann) fails :not_stranded
+  _ = canyon.buy(bob, ann, 1)
+  expect canyon.outlook(ann) == :stranded
+
+  canyon.rescue(ann)
+  carrier = canyon.carriers[ann]
+  expect (carrier.place, carrier.oats, carrier.receipts, carrier.coins) == (:rim, 2, 0, 5)
+}
