@@ -1,0 +1,170 @@
+// One season: whose turn it is, what they may do with it, and who wins.
+import ./canyon { Amount, Canyon, Outlook, Price, Seat }
+import ./trail { Place }
+
+pub const season_days = 30
+
+pub type Action =
+  | pack(List<Place>)
+  | buy(Amount, owner: Text?)
+  | abandon(Place)
+  | go(Place, even_if_stranded: Bool)
+  | deliver
+  | store(Amount, Price)
+  | rescue
+  | wait
+
+// What everyone in the game is told.
+pub type Event =
+  | packed(Seat, List<Place>)
+  | bought(buyer: Seat, owner: Seat, amount: Int, cost: Int)
+  | abandoned(Seat, Place)
+  | traveled(Seat, from: Place, to: Place)
+  | cashed(Seat, coins: Int)
+  | delivered(Seat, pay: Int, is_first: Bool)
+  | stored(Seat, amount: Int, price: Int)
+  | rescued(Seat)
+  | waited(Seat)
+  | outlook_changed(Seat, Outlook)
+
+pub type Refusal = not_your_turn | would_be_stranded(Place) | no_such_carrier | no_store_here
+
+pub type Game {
+  pub readonly canyon: Canyon,
+  pub readonly day: Int = 1,
+  pub readonly turn: Seat? = 0,      // none once the game is over
+  pub readonly playing: List<Seat>,  // those who haven't retired, in order
+  first_mail_day: Map<Place, Int> = Map(),
+}
+
+pub fn Game.new(names: [Text]) -> Game {
+  require not names.is_empty()
+
+  var canyon = Canyon()
+  for name in names { canyon.add_carrier(name) }
+  Game { canyon, playing: List.filled_by(names.size, seat => seat) }
+}
+
+pub fn Action.ends_turn(self) -> Bool {
+  match self {
+    :pack(_) | :buy(_, _) | :abandon(_) => false
+    :go(_, _) | :deliver | :store(_, _) | :rescue | :wait => true
+  }
+}
+
+// Returns what happened, and then a warning or an all-clear for each carrier that it affects.
+pub fn Game.play(edit self, seat: Seat, action: Action) -> List<Event> {
+  claim if old @turn != seat { fails }
+  claim if fails { identical(self, old self) }
+
+  // Nobody is announced as stranded who has a route home.
+  claim if succeeds {
+    every event in result {
+      if event is :outlook_changed(who, :stranded) { @canyon.is_stranded(who) }
+    }
+  }
+
+  if @turn != seat { fail Refusal.not_your_turn }
+  outlooks = @playing.map(player => @canyon.outlook(player))
+  var events = @carry_out(seat, action)
+  for at, player in @playing {
+    outlook = @canyon.outlook(player)
+    if outlook != outlooks[at] { events.push(:outlook_changed(player, outlook)) }
+  }
+
+  if action.ends_turn() { @pass_turn_from(seat) }
+  events
+}
+
+fn Game.carry_out(edit self, seat: Seat, action: Action) -> List<Event> {
+  match action {
+    :pack(sacks) => {
+      @canyon.pack(seat, sacks)
+      [:packed(seat, sacks)]
+    }
+    :buy(amount, name) => {
+      owner = if name is some(named) { @seat_named(named) } else { @cheapest_seller(seat) }
+      [:bought(seat, owner, amount, @canyon.buy(seat, owner, amount))]
+    }
+    :abandon(address) => {
+      @canyon.unload_sack(seat, address)
+      [:abandoned(seat, address)]
+    }
+    :go(to, even_if_stranded) => @travel(seat, to, even_if_stranded)
+    :deliver => [@deliver(seat)]
+    :store(amount, price) => {
+      @canyon.leave_store(seat, amount, price)
+      [:stored(seat, amount, price)]
+    }
+    :rescue => {
+      @canyon.rescue(seat)
+      [:rescued(seat)]
+    }
+    :wait => [:waited(seat)]
+  }
+}
+
+fn Game.travel(edit self, seat: Seat, to: Place, even_if_stranded: Bool) -> List<Event> {
+  var after = @canyon
+  after.travel(seat, to)
+  if not even_if_stranded and after.way_home(seat) is none { fail Refusal.would_be_stranded(to) }
+
+  carrier = @canyon.carriers[seat]
+  var events: List<Event> = [:traveled(seat, carrier.place, to)]
+  cashed = after.carriers[seat].coins - carrier.coins
+  if cashed > 0 { events.push(:cashed(seat, cashed)) }
+  @canyon = after
+  events
+}
+
+// Everyone who delivers on a place's first day is first, so that the order of play doesn't decide.
+pub fn Game.would_be_first(self, place: Place) -> Bool {
+  (@first_mail_day.get(place) else @day) == @day
+}
+
+fn Game.deliver(edit self, seat: Seat) -> Event {
+  place = @canyon.carriers[seat].place
+  is_first = @would_be_first(place)
+  pay = @canyon.deliver(seat, is_first)
+  if is_first { @first_mail_day[place] = @day }
+  :delivered(seat, pay, is_first)
+}
+
+fn Game.seat_named(self, name: Str) -> Seat {
+  @canyon.carriers.find_where(carrier => carrier.name == name) else fail Refusal.no_such_carrier
+}
+
+// The buyer's own oats are the cheapest, and a tie goes to the earlier seat.
+fn Game.cheapest_seller(self, buyer: Seat) -> Seat {
+  place = @canyon.carriers[buyer].place
+  var offers = List<(Int, Seat)>()
+  for owner, carrier in @canyon.carriers {
+    store = carrier.store_at(place)
+    if store.oats > 0 {
+      offers.push((if owner == buyer { 0 } else { store.price }, owner))
+    }
+  }
+
+  (_, cheapest) = offers.min() else fail Refusal.no_store_here
+  cheapest
+}
+
+// The carrier takes no more turns and can't win. Their mule and their stores stay where they are.
+pub fn Game.retire(edit self, seat: Seat) {
+  @playing.retain(player => player != seat)
+  if @turn == seat { @pass_turn_from(seat) }
+}
+
+fn Game.pass_turn_from(edit self, seat: Seat) {
+  @turn = @playing.first_where(player => player > seat)
+  if @turn is none and @day < season_days {
+    @day += 1
+    @turn = @playing.first()
+  }
+}
+
+// Those with the most coins. Receipts count only once they've reached the rim.
+pub fn Game.leaders(self) -> List<Seat> {
+  carriers = @canyon.carriers
+  @playing.filter(seat => @playing.all(rival => carriers[rival].coins <= carriers[seat].coins))
+}
