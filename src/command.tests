@@ -1,0 +1,38 @@
+test "case and spacing don't matter, and a place can be shortened" {
+  expect parse("JOIN Ann") == :join("ann", "canyon")
+  expect parse("join ann friday2") == :join("ann", "friday2")
+  expect parse("  go \t J ") == :act(:go(:juniper, false))
+  expect parse("go bottom anyway") == :act(:go(:bottom, true))
+  expect parse("pack b nar cave") == :act(:pack([:bottom, :narrows, :cave]))
+  expect parse("pack") == :act(:pack([]))
+  expect parse("store 12 at 10") == :act(:store(12, 10))
+  expect parse("buy 1") == :act(:buy(1, none))
+  expect parse("buy 3 from Bob") == :act(:buy(3, "bob"))
+}
+
+test "a bad number, name or place is refused" {
+  line = each(
+    "buy 0",
+    "buy -1",
+    "buy 13",
+    "buy 99999999999999999999",
+    "store 1 at 0",
+    "store 1 at 11",
+    "store 1 at -3",
+    "store 5",
+    "go",
+    "go bottoms",
+    "pack m x",
+    "join a\u{1b}b",
+    "join é",
+    "join abcdefghijklmnopq",
+    "dance",
+    "",
+  )
+  expect parse(line) fails NotUnderstood { .. }
+}
+
+test "any bytes give a command or a printable hint" (line: List<u8>) {
+  verb = each("", "go ", "join ", "buy ")
+  _ = parse(concat([verb, line])) catch e { expect e.hint.bytes.all(byte => byte is ' '..='~') }
+}
