@@ -17,7 +17,7 @@ pub fn handle_connection(edit connection: listener.Connection) {
   loop {
     connection.mark_idle()  // A shutdown doesn't wait for a connection that is between requests.
     line = connection.read_line(max_line_size)
-    connection.send(if line == "map" { "{view.map()}\n" } else { "Try: map\n" })
+    connection.send(if line == "map" { view.map() } else { "Try: map\n" })
   }
 }
 

@@ -1,4 +1,9 @@
-// The screens that players ask for.
+// The screens that players are shown. Every line ends with a newline.
+import unicode
+import ./canyon { Seat, max_load, max_price, rescue_fee, sack_weight }
+import ./game { Game, season_days }
+import ./news { coins, mail, oats, places }
+import ./trail { Place, climb_oats, descent_oats }
 
 const drawing = `
   depth 0           rim
@@ -14,4 +19,181 @@ const drawing = `
         5          bottom
   `
 
-pub fn map() -> Text { drawing }
+pub const welcome = """
+  OATS FOR THE CANYON
+  Your mule eats from the same load that carries the mail.
+  Type "join NAME" to play, "rules" to learn how, or "help" for the commands.
+
+  """
+
+pub const help = """
+  join NAME [TABLE]     sit down; name a table to play only with your friends
+  start                 begin the season with whoever is seated, even alone
+  look, map, rules      the state of play, the trail, and how to play
+  leave, quit           give up your seat, or that and hang up
+  On your turn, any of these:
+    pack PLACE...       at the rim, choose all the sacks for your next trip
+    buy N [from NAME]   buy oats here: your own first, or else the cheapest
+    abandon PLACE       throw a sack away for good, to make room
+  and then one of these:
+    go PLACE            travel one step
+    deliver             hand over the sack for this place
+    store N at PRICE    leave oats here, with a price for each
+    rescue              if you're stranded, have the ranger tow you home
+    wait                do nothing, and eat nothing
+  A place's first letter will do, as in "go j".
+
+  """
+
+pub fn rules() -> Text {
+  """
+    Have the most coins after {season_days} days. Everyone gets one turn a day.
+    LOAD    A mule carries {max_load}. A sack of mail weighs {sack_weight}, and the rest is filled
+            with free oats as you leave the rim.
+    TRAIL   A step down eats {oats(descent_oats)}, and a step up eats {climb_oats}. One load won't get
+            you to the bottom and back, so someone has to leave feed on the way.
+    MAIL    You have one sack for each place, and deeper places pay more. A
+            delivery earns a receipt, which becomes coins when you reach the rim.
+    STORES  Leave oats at 1 to {max_price} coins each. You take them back for nothing,
+            but anyone passing may buy them first, even on credit, and pays you.
+    DANGER  With no route home you're stranded. Wait for someone to leave feed,
+            or lose your receipts and {coins(rescue_fee)} for a tow from the ranger.
+
+    """
+}
+
+pub fn map() -> Text {
+  var text = ""
+  for row, line in drawing.lines() {
+    // Places are on the even rows, with paths between them.
+    if row > 0 and Place.all.first_where(place => place.depth * 2 == row) is some(level) {
+      text.add("{line.pad_end(31)}pays {level.pay(false)}, or {level.pay(true)} if you're first\n")
+    } else {
+      text.add("{line}\n")
+    }
+  }
+
+  text
+}
+
+// What a carrier needs to know as their turn begins.
+pub fn prompt(season: Game, seat: Seat) -> Text {
+  carrier = season.canyon.carriers[seat]
+  here = carrier.place
+  var text = "\nDay {season.day} of {season_days}: your turn, {carrier.name}.\n"
+  if here == :rim {
+    waiting = Place.all.filter(place => place != :rim and not carrier.closed.has(place))
+    text.add("  At the rim with {mail(carrier.sacks)}. Pack your sacks, and go.\n")
+    text.add("  Sacks: {waiting.map(place => place.name).join(" ")}\n")
+  } else {
+    text.add("  At {here.name} with {oats(carrier.oats)} and {mail(carrier.sacks)}. ")
+    text.add("Room for {carrier.room()}.\n")
+  }
+
+  up = here.neighbors().filter(place => place.depth < here.depth)
+  down = here.neighbors().filter(place => place.depth > here.depth)
+  var paths = List<Text>()
+  if not down.is_empty() { paths.push("Down: {places(down)}.") }
+  if not up.is_empty() {
+    paths.push("Up: {places(up)} ({oats(here.oats_to_rim())} to the rim).")
+  }
+
+  text.add("  {paths.join(" ")}\n")
+
+  stores = stores_at(season, here)
+  if stores != "" { text.add("  Stores here: {stores}.\n") }
+  text + warnings(season, seat)
+}
+
+fn warnings(season: Game, seat: Seat) -> Text {
+  way = season.canyon.way_home(seat)
+    else return "  You're STRANDED. Type \"wait\" and hope for feed, or \"rescue\".\n"
+
+  var text = ""
+  if season.canyon.outlook(seat) is :at_risk(short, stores) {
+    text.add("  WARNING: you're {oats(short)} short, and counting on feed at {places(stores)}.\n")
+    text.add("  A way home: {places(way)}.\n")
+  }
+
+  turns_left = season_days - season.day + 1
+  if not way.is_empty() and turns_left <= way.size + 1 {
+    text.add("  WARNING: you have {turns_left.with_noun("turn", "turns")} left, ")
+    text.add("and the way home takes {way.size}.\n")
+  }
+
+  text
+}
+
+fn stores_at(season: Game, place: Place) -> Text {
+  var offers = List<Text>()
+  for owner in season.canyon.carriers {
+    store = owner.store_at(place)
+    if store.oats > 0 {
+      offers.push("{store.oats} of {owner.name}'s at {store.price}")
+    }
+  }
+
+  offers.join(", ")
+}
+
+pub fn look(season: Game) -> Text {
+  carriers = season.canyon.carriers
+  carried = carriers.sum(carrier => carrier.oats)
+  stored = carriers.sum(carrier => carrier.stores.sum(store => store.oats))
+  whose_turn = if season.turn is some(seat) { "{carriers[seat].name}'s turn" } else { "over" }
+  "Day {season.day} of {season_days}: {whose_turn}.\n"
+    + "{carrier_table(season)}\n{place_table(season)}"
+    + "Oats: {season.canyon.issued} issued = {carried} carried + {stored} stored + "
+    + "{season.canyon.eaten} eaten.\n"
+}
+
+fn carrier_table(season: Game) -> Text {
+  var rows: List<List<Text>> = [["CARRIER", "AT", "OATS", "COINS", "RECEIPTS", "OUTLOOK", "MAIL"]]
+  for seat, carrier in season.canyon.carriers {
+    outlook = match season.canyon.outlook(seat) {
+      :safe => "safe"
+      :at_risk(_, _) => "at risk"
+      :stranded => "STRANDED"
+    }
+
+    rows.push([
+      carrier.name,
+      carrier.place.name,
+      "{carrier.oats}",
+      "{carrier.coins}",
+      "{carrier.receipts}",
+      if season.playing.has(seat) { outlook } else { "retired" },
+      places(carrier.sacks),
+    ])
+  }
+
+  unicode.format_table(rows, [:left, :left, :right, :right, :right])
+}
+
+fn place_table(season: Game) -> Text {
+  var rows: List<List<Text>> = [["PLACE", "DEPTH", "PAYS", "STORES"]]
+  for place in Place.all {
+    if place == :rim { continue }
+    pay = place.pay(season.would_be_first(place))
+    rows.push([place.name, "{place.depth}", "{pay}", stores_at(season, place)])
+  }
+
+  unicode.format_table(rows, [:left, :right, :right])
+}
+
+pub fn final_scores(season: Game) -> Text {
+  carriers = season.canyon.carriers
+  var text = "\nSnow closes the trail, and the season is over.\n"
+  for seat in season.playing.sorted_by(player => -carriers[player].coins) {
+    carrier = carriers[seat]
+    text.add("  {carrier.name}: {coins(carrier.coins)}")
+    if carrier.receipts > 0 {
+      text.add(" (receipts for {carrier.receipts} never reached the rim)")
+    }
+
+    text.add("\n")
+  }
+
+  winners = season.leaders().map(seat => carriers[seat].name)
+  text + "{winners.join(" and ")} {if winners.size == 1 { "wins" } else { "share the win" }}!\n"
+}

@@ -1,0 +1,67 @@
+import ./command
+
+// Plays lines, each for whoever's turn it is, and returns the news of the last.
+fn play(edit season: Game, lines: Str) -> ignorable Text {
+  var report = ""
+  for line in lines.split(',') {
+    :act(action) = command.parse(line) else panic("not an action")
+    events = season.play(season.turn else panic("the game is over"), action)
+    report = events.map(event => news.describe(event, season)).join("")
+  }
+
+  report
+}
+
+fn ann_at_risk() -> Game {
+  var season = Game(["ann", "bob"])
+  play(edit season, "pack cave,go j,go o,go s,go s,store 4 at 3,wait,go c,wait")
+  season
+}
+
+test "the prompt shows a carrier at risk the way home" {
+  expect prompt(ann_at_risk(), 0) == """
+
+    Day 5 of 30: your turn, ann.
+      At cave with 3 oats and mail for cave. Room for 7.
+      Down: narrows. Up: spring (6 oats to the rim).
+      WARNING: you're 3 oats short, and counting on feed at spring.
+      A way home: spring, juniper, rim.
+
+    """
+}
+
+test "look shows the loads, the stores and where every oat is" {
+  screen = look(ann_at_risk())
+  expect screen.contains("\nann      cave       3      0         0  at risk  cave\n")
+  expect screen.contains("\nspring        2    13  4 of ann's at 3\n")
+  expect screen.ends_with("\nOats: 22 issued = 13 carried + 4 stored + 5 eaten.\n")
+}
+
+test "a purchase that strands someone is reported with it" {
+  var season = ann_at_risk()
+  expect play(edit season, "deliver,buy 2") == """
+    bob pays ann 6 coins for 2 oats at spring, and now carries 12.
+    STRANDED: ann has no route home with the feed now on the trail.
+
+    """
+  expect prompt(season, 0).contains("You're STRANDED")
+  expect not prompt(season, 1).contains("STRANDED")
+}
+
+test "a carrier is warned of the season's end in time, and loses late receipts" {
+  var season = Game(["ann"])
+  play(edit season, "pack mine,go j,go m,deliver")
+  while season.day < 28 {
+    expect not prompt(season, 0).contains("WARNING")
+    play(edit season, "wait")
+  }
+
+  expect prompt(season, 0).contains("you have 3 turns left, and the way home takes 2.")
+  play(edit season, "wait,wait,go j")
+  expect final_scores(season).contains("ann: 0 coins (receipts for 13 never reached the rim)\n")
+}
+
+test "the fixed screens fit 80 columns" {
+  screen: Text = each(welcome, help, rules(), map())
+  expect screen.ends_with("\n") and screen.lines().all(line => line.size <= 80)
+}
