@@ -1,0 +1,108 @@
+// The players at one table, and their season if it has begun. Methods return what to tell whom.
+import ./canyon { Seat }
+import ./game { Action, Game }
+import ./news
+import ./view
+
+const max_players = 6
+
+pub type ClientId = Int
+
+pub data Message { to: ClientId, text: Text }
+
+// A command that fails with this has changed nothing.
+pub data Refused { text: Text }
+
+data Player { client: ClientId, name: Text, seat: Seat = 0 }  // Seats are dealt by `start`.
+
+pub type Party { players: List<Player> = [], season: Game? = none }
+
+pub fn Party.new() -> Party { Party {} }
+
+pub fn Party.is_empty(self) -> Bool { @players.is_empty() }
+
+fn Party.player(self, client: ClientId) -> Player {
+  @players.first_where(player => player.client == client) else panic("the client is at this table")
+}
+
+fn Party.tell_all(self, text: Str) -> List<Message> {
+  @players.map(player => Message { to: player.client, text })
+}
+
+fn Party.roster(self) -> Text {
+  "Seated: {@players.map(player => player.name).join(", ")}. Type \"start\" to begin a season.\n"
+}
+
+pub fn Party.look(self) -> Text {
+  if @season is some(season) { view.look(season) } else { @roster() }
+}
+
+pub fn Party.join(edit self, client: ClientId, name: Str) -> List<Message> {
+  if @season is not none or @players.size >= max_players {
+    why = if @season is none { "full" } else { "in the middle of a season" }
+    fail Refused { text: "That table is {why}. Open another with: join NAME TABLE\n" }
+  }
+
+  if @players.any(player => player.name == name) {
+    fail Refused { text: "Someone at that table has that name.\n" }
+  }
+
+  @players.push(Player { client, name })
+  @tell_all("{name} sits down. {@roster()}")
+}
+
+pub fn Party.start(edit self) -> List<Message> {
+  if @season is not none { fail Refused { text: "The season has already begun.\n" } }
+  for seat in 0..@players.size { @players[seat].seat = seat }
+  names = @players.map(player => player.name)
+  @season = Game(names)
+  @tell_all("The season begins. Order of play: {names.join(", ")}.\n{view.map()}") + @begin_turn()
+}
+
+pub fn Party.act(edit self, client: ClientId, action: Action) -> List<Message> {
+  seat = @player(client).seat
+  edit season = @season else fail Refused { text: "The season hasn't begun. Try: start\n" }
+  events = season.play(seat, action) catch e {
+    text = match e {
+      canyon.Refusal(refusal) => news.canyon_refusal(refusal)
+      game.Refusal(refusal) => news.game_refusal(refusal)
+    }
+
+    fail Refused { text }
+  }
+
+  report = events.map(event => news.describe(event, season)).join("")
+  var messages = @tell_all(report)
+  if action.ends_turn() { messages.append(@begin_turn()) }
+  messages
+}
+
+pub fn Party.leave(edit self, client: ClientId) -> List<Message> {
+  leaver = @player(client)
+  var messages = @tell_all("{leaver.name} leaves the table.\n")
+  @players.retain(player => player.client != client)
+
+  edit season = @season else return messages
+  had_turn = season.turn == leaver.seat
+  season.retire(leaver.seat)
+  if had_turn { messages.append(@begin_turn()) }
+  messages
+}
+
+fn Party.player_to_move(self) -> Player? {
+  seat = try @season?.turn
+  @players.first_where(player => player.seat == seat) else panic("whoever leaves is retired")
+}
+
+// Prompts the next player, or else ends the season.
+fn Party.begin_turn(edit self) -> List<Message> {
+  season = @season else panic("turns are only taken during a season")
+  if @player_to_move() is some(player) {
+    return [Message { to: player.client, text: view.prompt(season, player.seat) }]
+  }
+
+  scores = view.final_scores(season)
+  @season = none
+  if not @players.is_empty() { @players.push(@players.remove(0)) }  // Someone else leads next time.
+  @tell_all(scores + @roster())
+}

@@ -1,0 +1,54 @@
+const ann = 11
+const bob = 12
+const cat = 13
+
+fn started() -> Party {
+  var party = Party()
+  _ = party.join(ann, "ann")
+  _ = party.join(bob, "bob")
+  _ = party.join(cat, "cat")
+  _ = party.start()
+  party
+}
+
+fn heard_by(client: ClientId, messages: [Message]) -> Text {
+  messages.filter(message => message.to == client).map(message => message.text).join("")
+}
+
+test "a table refuses a taken name, a seventh player and a latecomer" {
+  var party = Party()
+  _ = party.join(0, "p0")
+  expect party.join(1, "p0") fails Refused { .. }
+  for client in 1..6 { _ = party.join(client, "p{client}") }
+  expect party.join(6, "p6") fails Refused { .. }
+  expect party.act(0, :wait) fails Refused { .. }
+
+  party = started()
+  expect party.join(14, "dan") fails Refused { .. }
+  expect party.start() fails Refused { .. }
+}
+
+test "everyone hears a move, and only the next player is prompted" {
+  var party = started()
+  expect party.act(bob, :wait) fails Refused { text: "It isn't your turn.\n" }
+  messages = party.act(ann, :wait)
+  expect heard_by(ann, messages) == "ann waits.\n"
+  expect heard_by(cat, messages) == "ann waits.\n"
+  expect heard_by(bob, messages).starts_with("ann waits.\n\nDay 1 of 30: your turn, bob.\n")
+}
+
+test "those who stay keep their own mules when someone leaves" {
+  var party = started()
+  expect heard_by(bob, party.leave(ann)).contains("your turn, bob")
+  expect heard_by(cat, party.act(bob, :go(:juniper, false))).starts_with("bob goes down to juniper")
+  expect heard_by(cat, party.leave(bob)) == "bob leaves the table.\n"
+  expect heard_by(cat, party.leave(cat)) == "cat leaves the table.\n"
+  expect party.is_empty()
+}
+
+test "after the scores, a table can play again with a new leader" {
+  var party = started(), messages = List<Message>()
+  for turn in 0..90 { messages = party.act(ann + turn % 3, :wait) }
+  expect heard_by(ann, messages).contains("ann and bob and cat share the win!\n")
+  expect heard_by(bob, party.start()).contains("Day 1 of 30: your turn, bob.")
+}
