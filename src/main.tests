@@ -1,5 +1,6 @@
 // These tests run the real main on a simulated network and clock.
-import server/scenarios { checkpoint, send_sigterm, write_bytes }
+import tasks
+import server/scenarios { checkpoint, close, send_sigterm, write_bytes }
 
 fn with_server(scenario: fn()) {
   scenarios.run(main, settings: ["--listen", "127.0.0.1:8090"], scenario)
@@ -10,8 +11,98 @@ fn send(connection: Str, text: Str) -> Text {
   write_bytes(connection, text, 1s).bytes().utf8_lossy()
 }
 
+fn receive(connection: Str) -> Text { send(connection, "") }
+
+fn start_season(names: [Str]) {
+  for name in names { _ = send(name, "join {name}\n") }
+  _ = send(names[0], "start\n")
+  for name in names { _ = receive(name) }
+}
+
 test "a visitor can see the map" with scenarios {
   with_server(() => { expect send("ann", "map\n").contains("juniper   overlook") })
+}
+
+test "a mistake gets a hint, and only quitting or a huge line hangs up" with scenarios {
+  with_server(() => {
+    expect receive("ann").starts_with("OATS FOR THE CANYON\n")
+    expect send("ann", "dance\r\n\r\ngo j\r\n")
+      == "That isn't a command. Try: help\nSit down first, with: join NAME\n"
+    expect send("ann", "join ann\njoin anna\n").ends_with("You already have a seat.\n")
+
+    reply = write_bytes("ann", "quit\n", 1s)
+    expect reply.bytes() == "Goodbye.\n" and reply.is_closed()
+    expect send("bob", "x".repeat(2000)).ends_with("That line is too long. Goodbye.\n")
+  })
+}
+
+test "a rival buys the feed that its owner was counting on" with scenarios {
+  with_server(() => {
+    start_season(["ann", "bob"])
+    for (hers, his) in [("pack cave\ngo j", "go o"), ("go s", "go s"), ("store 4 at 3", "wait")] {
+      _ = send("ann", "{hers}\n")
+      _ = send("bob", "{his}\n")
+    }
+
+    expect send("ann", "go cave\n")
+      .ends_with("WARNING: ann is 3 oats short, and is counting on feed at spring.\n")
+    _ = send("bob", "buy 2\n")
+    expect receive("ann") == """
+      bob pays ann 6 coins for 2 oats at spring, and now carries 12.
+      STRANDED: ann has no route home with the feed now on the trail.
+
+      """
+
+    _ = send("bob", "wait\n")
+    expect send("ann", "rescue\n").contains("The ranger tows ann to the rim")
+    expect send("bob", "look\n").contains("\nann      rim        3      1         0  safe ")
+  })
+}
+
+test "tables don't hear each other" with scenarios {
+  with_server(() => {
+    start_season(["ann", "bob"])
+    expect send("other", "join ann friday\nstart\ngo j\n").contains("ann goes down to juniper")
+    expect receive("bob") == ""
+    expect send("ann", "go o\n") == "ann goes down to overlook, with 11 oats left.\n"
+  })
+}
+
+test "a dropped connection passes the turn on, and its store still pays" with scenarios {
+  with_server(() => {
+    start_season(["ann", "bob"])
+    for (hers, his) in [("go j", "go j"), ("store 4 at 7", "wait")] {
+      _ = send("ann", "{hers}\n")
+      _ = send("bob", "{his}\n")
+    }
+
+    close("ann")
+    expect receive("bob").starts_with("ann leaves the table.\n\nDay 3 of 30: your turn, bob.\n")
+    expect send("bob", "buy 1\n").starts_with("bob pays ann 7 coins for 1 oat")
+  })
+}
+
+test "of clients that join at once, one gets the name" with scenarios {
+  with_server(() => {
+    replies = simulate(only: [], () => tasks.map_index(3, i => send("client-{i}", "join ann\n")))
+    expect replies.count(reply => reply.contains("ann sits down")) == 1
+    expect replies.count(reply => reply.contains("has that name")) == 2
+  })
+}
+
+test "of rivals who buy the last oat at once, the one whose turn it is gets it" with scenarios {
+  with_server(() => {
+    names = ["ann", "bob", "cat"]
+    start_season(names)
+    for name in names { _ = send(name, "go j\n") }
+    _ = send("ann", "store 1 at 5\n")
+
+    replies = simulate(only: [], () => tasks.map(names, name => send(name, "buy 1\nwait\n")))
+    for at, name in names {
+      heard = replies[at] + receive(name)
+      expect heard.count("now carries") == 1 and heard.contains("bob pays ann 5 coins")
+    }
+  })
 }
 
 test "a shutdown doesn't wait for an idle client" with scenarios {

@@ -1,8 +1,11 @@
 // Handles one connection: it reads each line, and sends what the player has to see.
 import net
+import shared_state
 import tasks
 import server/listener
-import ./view
+import ./command
+import ./lobby { Shared }
+import ./party { ClientId }
 
 const max_line_size = 1024
 
@@ -10,14 +13,47 @@ pub const options: listener.Options = listener.Options {
   idle_timeout: 1h,
   shutdown_timeout: 4s,
   files_per_connection: 0,
-  limits: tasks.Limits { cpu: :per_slice(10s), memory: 1 << 20 },
+  memory_per_connection: 128 << 10,
+  limits: tasks.Limits { cpu: :per_slice(10s), memory: 16 << 20 },
+}
+
+// However the connection ends, its seat is given up.
+unique type Presence { id: ClientId } cleanup disconnect(id)
+
+fn disconnect(id: ClientId) {
+  shared_state.change(Shared, (state, tx) => state.disconnect(edit tx, id))
 }
 
 pub fn handle_connection(edit connection: listener.Connection) {
+  presence = Presence { id: shared_state.change(Shared, (state, _) => state.connect()) }
   loop {
+    outbox = shared_state.change(Shared, (state, _) => state.take_outbox(presence.id))
+    connection.send(outbox.text)
+    if outbox.is_last { return }
+
     connection.mark_idle()  // A shutdown doesn't wait for a connection that is between requests.
-    line = connection.read_line(max_line_size)
-    connection.send(if line == "map" { view.map() } else { "Try: map\n" })
+    line = connection.read_line_or(
+      max_line_size,
+      lobby.output_added.derive(presence.id),
+      () => shared_state.read(Shared, state => state.has_output(presence.id)),
+    ) else continue
+
+    if not line.trim().is_empty() { handle_line(presence.id, line) }
+  }
+}
+
+// People type these lines, so a bad one gets a hint and doesn't cost them their seat.
+fn handle_line(id: ClientId, line: [u8]) {
+  {
+    order = command.parse(line)
+    shared_state.change(Shared, (state, tx) => state.run(edit tx, id, order))
+  } catch e {
+    reply = match e {
+      command.NotUnderstood(mistake) => "{mistake.hint}\n"
+      party.Refused(refusal) => refusal.text
+    }
+
+    shared_state.change(Shared, (state, tx) => state.tell(edit tx, id, reply))
   }
 }
 

@@ -13,8 +13,7 @@ fn main() {
   if Exec.stream(server, :output)?.next() is none { panic("the server didn't start") }
 
   client = net.connect("127.0.0.1", port)
-  client.add("map\n".bytes)
-  if not (client.next() else []).contains("rim") { panic("no map") }
+  if not (client.next() else []).contains("OATS") { panic("no welcome") }
 
   // On Windows, :term is a kill.
   stopped = exec.stop(server, :term, 10s)

@@ -1,0 +1,93 @@
+// What all connections share: the tables, and what each client has yet to be sent.
+import shared_state { SharedState, Table, Tx, Visitor }
+import tasks
+import ./command { Command }
+import ./party { ClientId, Message, Party, Refused }
+import ./view
+
+const max_outbox_size = 64 << 10  // A client that falls further behind than this is disconnected.
+pub const output_added = tasks.Notify.new()
+
+// If `is_last` is set, the client's connection ends once the text is sent.
+pub data Outbox { text: Text = "", is_last: Bool = false }
+
+data Client { outbox: Outbox, table_name: Text? = none }
+
+pub shared port Shared = SharedState<Lobby>
+
+pub type Lobby {
+  clients: Table<ClientId, Client> = Table(),
+  parties: Table<Text, Party> = Table(),  // by table name; a party goes with its last player
+  last_id: ClientId = 0,
+}
+
+fn Lobby.visit_tables(edit self, edit visitor: Visitor) {
+  @clients.visit(edit visitor)
+  @parties.visit(edit visitor)
+}
+
+pub fn new() -> SharedState<Lobby> { shared_state.new(Lobby {}, Lobby.visit_tables) }
+
+pub fn Lobby.connect(edit self) -> ClientId {
+  @last_id += 1
+  @clients.put(@last_id, Client { outbox: Outbox { text: view.welcome } })
+  @last_id
+}
+
+pub fn Lobby.disconnect(edit self, edit tx: Tx, id: ClientId) {
+  if @clients.at(id).table_name is some(table_name) { @leave(edit tx, id, table_name) }
+  @clients.remove(id)
+}
+
+pub fn Lobby.has_output(self, id: ClientId) -> Bool { @clients.at(id).outbox.text != "" }
+
+pub fn Lobby.take_outbox(edit self, id: ClientId) -> Outbox {
+  replace(edit @clients.at_to_edit(id).outbox, Outbox {})
+}
+
+pub fn Lobby.tell(edit self, edit tx: Tx, id: ClientId, text: Str) {
+  edit outbox = @clients.at_to_edit(id).outbox
+  if outbox.is_last { return }
+  outbox.is_last = outbox.text.size + text.size > max_outbox_size
+  outbox.text.add(if outbox.is_last { "You fell too far behind. Goodbye.\n" } else { text })
+  tx.wake_all(output_added.derive(id))
+}
+
+fn Lobby.post(edit self, edit tx: Tx, messages: [Message]) {
+  for message in messages { @tell(edit tx, message.to, message.text) }
+}
+
+pub fn Lobby.run(edit self, edit tx: Tx, id: ClientId, order: Command) {
+  match order {
+    :join(name, table_name) => @join(edit tx, id, name, table_name)
+    :leave => @leave(edit tx, id, @table_of(id))
+    :start => @post(edit tx, @parties.at_to_edit(@table_of(id)).start())
+    :act(action) => @post(edit tx, @parties.at_to_edit(@table_of(id)).act(id, action))
+    :look => @tell(edit tx, id, @parties.at(@table_of(id)).look())
+    :map => @tell(edit tx, id, view.map())
+    :rules => @tell(edit tx, id, view.rules())
+    :help => @tell(edit tx, id, view.help)
+    :quit => {
+      @tell(edit tx, id, "Goodbye.\n")
+      @clients.at_to_edit(id).outbox.is_last = true
+    }
+  }
+}
+
+fn Lobby.table_of(self, id: ClientId) -> Text {
+  @clients.at(id).table_name else fail Refused { text: "Sit down first, with: join NAME\n" }
+}
+
+fn Lobby.join(edit self, edit tx: Tx, id: ClientId, name: Str, table_name: Str) {
+  edit client = @clients.at_to_edit(id)
+  if client.table_name is not none { fail Refused { text: "You already have a seat.\n" } }
+  messages = @parties.get_or_insert(table_name, Party()).join(id, name)
+  client.table_name = table_name
+  @post(edit tx, messages)
+}
+
+fn Lobby.leave(edit self, edit tx: Tx, id: ClientId, table_name: Str) {
+  @post(edit tx, @parties.at_to_edit(table_name).leave(id))
+  if @parties.at(table_name).is_empty() { @parties.remove(table_name) }
+  @clients.at_to_edit(id).table_name = none
+}
