@@ -61,8 +61,9 @@ pub fn Lobby.run(edit self, edit tx: Tx, id: ClientId, order: Command) {
   match order {
     :join(name, table_name) => @join(edit tx, id, name, table_name)
     :leave => @leave(edit tx, id, @table_of(id))
-    :start => @post(edit tx, @parties.at_to_edit(@table_of(id)).start())
-    :act(action) => @post(edit tx, @parties.at_to_edit(@table_of(id)).act(id, action))
+    :start => @post(edit tx, @parties.at_to_edit(@table_of(id)).start(Clock.monotonic()))
+    :act(action) =>
+      @post(edit tx, @parties.at_to_edit(@table_of(id)).act(id, action, Clock.monotonic()))
     :look => @tell(edit tx, id, @parties.at(@table_of(id)).look())
     :map => @tell(edit tx, id, view.map())
     :rules => @tell(edit tx, id, view.rules())
@@ -87,7 +88,26 @@ fn Lobby.join(edit self, edit tx: Tx, id: ClientId, name: Str, table_name: Str) 
 }
 
 fn Lobby.leave(edit self, edit tx: Tx, id: ClientId, table_name: Str) {
-  @post(edit tx, @parties.at_to_edit(table_name).leave(id))
+  @post(edit tx, @parties.at_to_edit(table_name).leave(id, Clock.monotonic()))
   if @parties.at(table_name).is_empty() { @parties.remove(table_name) }
   @clients.at_to_edit(id).table_name = none
+}
+
+// Runs until the server stops. Each table is isolated, so that a bug at one can't end the others.
+pub fn skip_overdue_turns() {
+  while tasks.sleep(1s) is :woke {
+    now = Clock.monotonic()
+    overdue = shared_state.read(
+      Shared,
+      lobby => lobby.parties.keys_where((_, seated) => seated.is_overdue(now)),
+    )
+    for table_name in overdue {
+      tasks.isolated(() => shared_state.change(Shared, (lobby, tx) => {
+        edit seated = lobby.parties.get_to_edit(table_name) else return  // They've all just left.
+        lobby.post(edit tx, seated.skip_turn_if_overdue(now))
+      })) catch why {
+        Log.line("couldn't skip an overdue turn: {why}")
+      }
+    }
+  }
 }

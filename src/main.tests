@@ -1,6 +1,6 @@
 // These tests run the real main on a simulated network and clock.
 import tasks
-import server/scenarios { checkpoint, close, send_sigterm, write_bytes }
+import server/scenarios { checkpoint, close, send_sigterm, wait, write_bytes }
 
 fn with_server(scenario: fn()) {
   scenarios.run(main, settings: ["--listen", "127.0.0.1:8090"], scenario)
@@ -79,6 +79,18 @@ test "a dropped connection passes the turn on, and its store still pays" with sc
     close("ann")
     expect receive("bob").starts_with("ann leaves the table.\n\nDay 3 of 30: your turn, bob.\n")
     expect send("bob", "buy 1\n").starts_with("bob pays ann 7 coins for 1 oat")
+  })
+}
+
+test "a silent player loses their turn after two minutes" with scenarios {
+  with_server(() => {
+    start_season(["ann", "bob"])
+    wait(110s)
+    expect receive("bob") == ""
+    wait(10s)
+    expect receive("bob").starts_with("ann is out of time.\nann waits.\n\nDay 1 of 30: your turn")
+    _ = send("bob", "wait\n")
+    expect receive("ann").contains("Day 2 of 30: your turn, ann.")
   })
 }
 

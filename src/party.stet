@@ -5,6 +5,7 @@ import ./news
 import ./view
 
 const max_players = 6
+const turn_limit = 2m
 
 pub type ClientId = Int
 
@@ -15,7 +16,11 @@ pub data Refused { text: Text }
 
 data Player { client: ClientId, name: Text, seat: Seat = 0 }  // Seats are dealt by `start`.
 
-pub type Party { players: List<Player> = [], season: Game? = none }
+pub type Party {
+  players: List<Player> = [],
+  season: Game? = none,
+  turn_began: MonotonicTime = MonotonicTime.distant_past(),
+}
 
 pub fn Party.new() -> Party { Party {} }
 
@@ -51,15 +56,21 @@ pub fn Party.join(edit self, client: ClientId, name: Str) -> List<Message> {
   @tell_all("{name} sits down. {@roster()}")
 }
 
-pub fn Party.start(edit self) -> List<Message> {
+pub fn Party.start(edit self, now: MonotonicTime) -> List<Message> {
   if @season is not none { fail Refused { text: "The season has already begun.\n" } }
   for seat in 0..@players.size { @players[seat].seat = seat }
   names = @players.map(player => player.name)
   @season = Game(names)
-  @tell_all("The season begins. Order of play: {names.join(", ")}.\n{view.map()}") + @begin_turn()
+
+  var opening = "The season begins. Order of play: {names.join(", ")}.\n"
+  if @is_timed() {
+    opening.add("Each turn lasts {turn_limit.seconds()} seconds at most.\n")
+  }
+
+  @tell_all(opening + view.map()) + @begin_turn(now)
 }
 
-pub fn Party.act(edit self, client: ClientId, action: Action) -> List<Message> {
+pub fn Party.act(edit self, client: ClientId, action: Action, now: MonotonicTime) -> List<Message> {
   seat = @player(client).seat
   edit season = @season else fail Refused { text: "The season hasn't begun. Try: start\n" }
   events = season.play(seat, action) catch e {
@@ -73,11 +84,11 @@ pub fn Party.act(edit self, client: ClientId, action: Action) -> List<Message> {
 
   report = events.map(event => news.describe(event, season)).join("")
   var messages = @tell_all(report)
-  if action.ends_turn() { messages.append(@begin_turn()) }
+  if action.ends_turn() { messages.append(@begin_turn(now)) }
   messages
 }
 
-pub fn Party.leave(edit self, client: ClientId) -> List<Message> {
+pub fn Party.leave(edit self, client: ClientId, now: MonotonicTime) -> List<Message> {
   leaver = @player(client)
   var messages = @tell_all("{leaver.name} leaves the table.\n")
   @players.retain(player => player.client != client)
@@ -85,8 +96,22 @@ pub fn Party.leave(edit self, client: ClientId) -> List<Message> {
   edit season = @season else return messages
   had_turn = season.turn == leaver.seat
   season.retire(leaver.seat)
-  if had_turn { messages.append(@begin_turn()) }
+  if had_turn { messages.append(@begin_turn(now)) }
   messages
+}
+
+// A player who is alone keeps nobody waiting.
+fn Party.is_timed(self) -> Bool { @season is not none and @players.size > 1 }
+
+pub fn Party.is_overdue(self, now: MonotonicTime) -> Bool {
+  @is_timed() and now - @turn_began >= turn_limit
+}
+
+pub fn Party.skip_turn_if_overdue(edit self, now: MonotonicTime) -> List<Message> {
+  if not @is_overdue(now) { return [] }
+  late = @player_to_move() else panic("a season is cleared as soon as it's over")
+  notice = @tell_all("{late.name} is out of time.\n")
+  notice + (@act(late.client, :wait, now) catch _ { panic("the player to move can always wait") })
 }
 
 fn Party.player_to_move(self) -> Player? {
@@ -95,9 +120,10 @@ fn Party.player_to_move(self) -> Player? {
 }
 
 // Prompts the next player, or else ends the season.
-fn Party.begin_turn(edit self) -> List<Message> {
+fn Party.begin_turn(edit self, now: MonotonicTime) -> List<Message> {
   season = @season else panic("turns are only taken during a season")
   if @player_to_move() is some(player) {
+    @turn_began = now
     return [Message { to: player.client, text: view.prompt(season, player.seat) }]
   }
 
