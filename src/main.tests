@@ -44,8 +44,9 @@ test "a rival buys the feed that its owner was counting on" with scenarios {
       _ = send("bob", "{his}\n")
     }
 
-    expect send("ann", "go cave\n")
-      .ends_with("WARNING: ann is 3 oats short, and is counting on feed at spring.\n")
+    expect send("ann", "go cave\n").ends_with(
+      "WARNING: ann is 3 oats short, and is counting on feed at spring.\nIt's bob's turn.\n"
+    )
     _ = send("bob", "buy 2\n")
     expect receive("ann") == """
       bob pays ann 6 coins for 2 oats at spring, and now carries 12.
@@ -64,7 +65,8 @@ test "tables don't hear each other" with scenarios {
     start_season(["ann", "bob"])
     expect send("other", "join ann friday\nstart\ngo j\n").contains("ann goes down to juniper")
     expect receive("bob") == ""
-    expect send("ann", "go o\n") == "ann goes down to overlook, with 11 oats left.\n"
+    expect send("ann", "go o\n")
+      == "ann goes down to overlook, with 11 oats left.\nIt's bob's turn.\n"
   })
 }
 

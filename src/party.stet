@@ -124,7 +124,8 @@ fn Party.begin_turn(edit self, now: MonotonicTime) -> List<Message> {
   season = @season else panic("turns are only taken during a season")
   if @player_to_move() is some(player) {
     @turn_began = now
-    return [Message { to: player.client, text: view.prompt(season, player.seat) }]
+    others = @tell_all("It's {player.name}'s turn.\n").filter(note => note.to != player.client)
+    return others + [Message { to: player.client, text: view.prompt(season, player.seat) }]
   }
 
   scores = view.final_scores(season)

@@ -33,8 +33,8 @@ test "everyone hears a move, and only the next player is prompted" {
   var party = started()
   expect party.act(bob, :wait, noon) fails Refused { text: "It isn't your turn.\n" }
   messages = party.act(ann, :wait, noon)
-  expect heard_by(ann, messages) == "ann waits.\n"
-  expect heard_by(cat, messages) == "ann waits.\n"
+  expect heard_by(ann, messages) == "ann waits.\nIt's bob's turn.\n"
+  expect heard_by(cat, messages) == "ann waits.\nIt's bob's turn.\n"
   expect heard_by(bob, messages).starts_with("ann waits.\n\nDay 1 of 30: your turn, bob.\n")
 }
 

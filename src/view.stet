@@ -67,7 +67,7 @@ pub fn map() -> Text {
   for row, line in drawing.lines() {
     // Places are on the even rows, with paths between them.
     if row > 0 and Place.all.first_where(place => place.depth * 2 == row) is some(level) {
-      text.add("{line.pad_end(31)}pays {level.pay(false)}, or {level.pay(true)} if you're first\n")
+      text.add("{line.pad_end(36)}pays {level.pay(false)}, or {level.pay(true)} if you're first\n")
     } else {
       text.add("{line}\n")
     }
@@ -84,7 +84,13 @@ pub fn prompt(season: Game, seat: Seat) -> Text {
   if here == :rim {
     waiting = Place.all.filter(place => place != :rim and not carrier.closed.has(place))
     text.add("  At the rim with {mail(carrier.sacks)}. Pack your sacks, and go.\n")
-    text.add("  Sacks: {waiting.map(place => place.name).join(" ")}\n")
+    sacks = if carrier.closed.is_empty() {
+      "one for every place"
+    } else {
+      waiting.map(place => place.name).join(" ")
+    }
+
+    text.add("  Sacks: {sacks}\n")
   } else {
     text.add("  At {here.name} with {oats(carrier.oats)} and {mail(carrier.sacks)}. ")
     text.add("Room for {carrier.room()}.\n")
@@ -95,7 +101,7 @@ pub fn prompt(season: Game, seat: Seat) -> Text {
   var paths = List<Text>()
   if not down.is_empty() { paths.push("Down: {places(down)}.") }
   if not up.is_empty() {
-    paths.push("Up: {places(up)} ({oats(here.oats_to_rim())} to the rim).")
+    paths.push("Up: {places(up)}. The climb out eats {here.oats_to_rim()}.")
   }
 
   text.add("  {paths.join(" ")}\n")

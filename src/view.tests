@@ -23,7 +23,7 @@ test "the prompt shows a carrier at risk the way home" {
 
     Day 5 of 30: your turn, ann.
       At cave with 3 oats and mail for cave. Room for 7.
-      Down: narrows. Up: spring (6 oats to the rim).
+      Down: narrows. Up: spring. The climb out eats 6.
       WARNING: you're 3 oats short, and counting on feed at spring.
       A way home: spring, juniper, rim.
 
