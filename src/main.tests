@@ -1,6 +1,6 @@
 // These tests run the real main on a simulated network and clock.
 import tasks
-import server/scenarios { checkpoint, close, send_sigterm, wait, write_bytes }
+import server/scenarios { checkpoint, close, send_sigterm, wait, write_bytes, write_bytes_until }
 
 fn with_server(scenario: fn()) {
   scenarios.run(main, settings: ["--listen", "127.0.0.1:8090"], scenario)
@@ -93,6 +93,18 @@ test "a silent player loses their turn after two minutes" with scenarios {
     expect receive("bob").starts_with("ann is out of time.\nann waits.\n\nDay 1 of 30: your turn")
     _ = send("bob", "wait\n")
     expect receive("ann").contains("Day 2 of 30: your turn, ann.")
+  })
+}
+
+test "a flood of commands is slowed, and none is lost" with scenarios {
+  with_server(() => {
+    start_season(["ann", "bob"])
+    _ = send("ann", "pack\n".repeat(300))
+    since = checkpoint()
+    heard = write_bytes_until("bob", "", 20s, reply => reply.bytes().lines().size == 300)
+    expect heard.bytes() == "ann packs no mail, leaving room for 12 oats.\n".repeat(300)
+    elapsed_ms = checkpoint().at - since.at
+    expect elapsed_ms > 8000
   })
 }
 

@@ -1,5 +1,6 @@
 // Handles one connection: it reads each line, and sends what the player has to see.
 import net
+import rate_limit
 import shared_state
 import tasks
 import server/listener
@@ -8,6 +9,9 @@ import ./lobby { Shared }
 import ./party { ClientId }
 
 const max_line_size = 1024
+
+// Rivals hear most commands, so an unpaced player could flood one on a slow link out of the game.
+const pace = rate_limit.BucketLimit { n: 20, per: 1s, burst: 100 }
 
 pub const options: listener.Options = listener.Options {
   idle_timeout: 1h,
@@ -26,6 +30,7 @@ fn disconnect(id: ClientId) {
 
 pub fn handle_connection(edit connection: listener.Connection) {
   presence = Presence { id: shared_state.change(Shared, (state, _) => state.connect()) }
+  var allowance = rate_limit.Bucket.full(pace, Clock.monotonic())
   loop {
     outbox = shared_state.change(Shared, (state, _) => state.take_outbox(presence.id))
     connection.send(outbox.text)
@@ -37,6 +42,11 @@ pub fn handle_connection(edit connection: listener.Connection) {
       lobby.output_added.derive(presence.id),
       () => shared_state.read(Shared, state => state.has_output(presence.id)),
     ) else continue
+
+    while allowance.try_take(pace, Clock.monotonic()) is :wait(delay) {
+      connection.flush()
+      if tasks.sleep(delay) is not :woke { fail listener.EndReason.aborted }
+    }
 
     if not line.trim().is_empty() { handle_line(presence.id, line) }
   }
