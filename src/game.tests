@@ -1,3 +1,7 @@
+import random
+import ./news
+import ./view
+
 const ann = 0
 const bob = 1
 const cat = 2
@@ -95,4 +99,69 @@ test "a retired carrier's turns are skipped, and the game ends with the last car
   expect game.turn == bob and game.day == 2
   game.retire(bob)
   expect game.turn is none
+}
+
+// Mostly moves that make sense, so that seasons get deep into the canyon.
+fn random_action(edit rng: random.Rng, carrier: canyon.Carrier) -> Action {
+  neighbors = carrier.place.neighbors()
+  match rng.below(16) {
+    0 => :pack(rng.sample(Place.all, rng.below(5)))
+    1..=3 => :buy(rng.between(1, 3), none)
+    4 => :abandon(Place.all[rng.below(Place.all.size)])
+    5..=7 => :deliver
+    8 | 9 => :store(rng.between(1, 6), rng.between(1, 10))
+    10 => :rescue
+    11 if rng.chance(0.2) => :wait
+    else => :go(neighbors[rng.below(neighbors.size)], rng.chance(0.3))
+  }
+}
+
+test "in any season, what players are told matches the state of play" (seed: u32) {
+  var rng = random.new(seed)
+  names = List.filled_by(rng.between(1, 6), seat => "p{seat}")
+  var game = Game(names), turns = 0, deliveries = Set<(Seat, Place)>()
+  var coins = List.filled(names.size, 0), receipts = List.filled(names.size, 0)
+  var outlooks = List.filled(names.size, Outlook.safe)
+
+  while game.turn is some(seat) {
+    action = random_action(edit rng, game.canyon.carriers[seat])
+    was_stranded = outlooks[seat] is :stranded
+    events = game.play(seat, action) catch _ { continue }
+    if action.ends_turn() { turns += 1 }
+    for event in events {
+      expect news.describe(event, game).ends_with("\n")
+      match event {
+        :bought(buyer, owner, _, cost) => {
+          coins[buyer] -= cost
+          coins[owner] += cost
+        }
+        :delivered(who, pay, _) => {
+          expect deliveries.add((who, game.canyon.carriers[who].place))
+          receipts[who] += pay
+        }
+        :traveled(who, _, :rim) => coins[who] += replace(edit receipts[who], 0)
+        :rescued(who) => {
+          coins[who] -= 5
+          receipts[who] = 0
+        }
+        :outlook_changed(who, outlook) => outlooks[who] = outlook
+        else => {}
+      }
+    }
+
+    // Only the ranger or a rival can help the stranded, and nobody strands themselves unwarned.
+    if action is not :rescue and action is not :go(_, true) {
+      expect (outlooks[seat] is :stranded) == was_stranded
+    }
+
+    expect view.prompt(game, seat).contains("STRANDED") == (outlooks[seat] is :stranded)
+    expect view.look(game).count("STRANDED") == outlooks.count(outlook => outlook is :stranded)
+    for who, carrier in game.canyon.carriers {
+      expect (carrier.coins, carrier.receipts) == (coins[who], receipts[who])
+      expect game.canyon.outlook(who) == outlooks[who]
+      expect (outlooks[who] is :safe) == (carrier.oats >= 2 * carrier.place.depth)
+    }
+  }
+
+  expect turns == 30 * names.size
 }
