@@ -30,9 +30,6 @@ proof fn no_escape(trap: [Position], greedy: Position, oats: Int, feed: [Int], r
   eaten = step_oats(greedy.place, to) else return
   here = Int(greedy.place)
   if taken > feed[here] or eaten > oats + taken { return }
-  prove oats + taken <= greedy.oats + greedy.feed[here] by {
-    smaller_sum(greedy.feed.with_item_at(here, 0), feed.with_item_at(here, 0))
-  }
 
   next = trap.find_where(other => other.place == to and is_step(greedy, other)) else return
   no_escape(
@@ -42,13 +39,6 @@ proof fn no_escape(trap: [Position], greedy: Position, oats: Int, feed: [Int], r
     feed.with_item_at(here, feed[here] - taken),
     rest,
   )
-}
-
-proof fn smaller_sum(low: [Size], high: [Int]) {
-  require low.size == high.size, every at in 0..low.size { low[at] <= high[at] }
-  claim low.sum() <= high.sum()
-
-  if low.size > 0 { smaller_sum(low[1..], high[1..]) }
 }
 
 spec fn is_stuck(position: Position) -> Bool {
