@@ -75,6 +75,12 @@ pub fn Carrier.store_at(self, place: Place) -> Store { @stores[Int(place)] }
 // oats.
 pub fn Canyon.travel(edit self, seat: Seat, to: Place) {
   require seat < @carriers.size
+
+  // Below the rim, a step is fed only from the mule's own load.
+  claim if succeeds and (old @carriers)[seat].place != :rim {
+    @issued == old @issued and @carriers[seat].oats < (old @carriers)[seat].oats
+  }
+
   claim if fails { self == old self }
 
   edit carrier = @carriers[seat]
