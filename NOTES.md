@@ -13,3 +13,17 @@
 4. Whoever buys from my store pays me my price for every oat.
 5. A deeper delivery always pays more than a shallower one.
 6. Nobody moves on my turn, and nobody can hold up the game by leaving or going silent.
+
+## Other rules that a player would notice
+- Oats on a rival's mule aren't feed on the trail, so they never count toward a route home.
+- The way home that's shown is a shortest one, and not the cheapest. It may mean abandoning mail to make room for oats.
+- A carrier has one store at each place. Adding to it sets the price of all of it, and there are no stores at the rim.
+- A purchase is from one store, and is refused whole if the store has too few oats or they don't fit. Between equal prices, the earlier seat sells.
+- `pack` replaces the sacks on the mule, and the mule eats any leftover oats that no longer fit.
+- A rescued carrier keeps their oats and sacks.
+- A refused command doesn't use the turn, and free actions don't extend its time.
+- Carriers with equal coins share the win. In the table's next season, the first player goes last.
+- Whoever leaves or loses their connection can't return to that season or win it. Their stores stay on sale, and still pay them.
+- Nobody can join a table during its season. Anyone seated can start one.
+- Names of players and tables are up to 16 letters or digits, and case is ignored everywhere.
+- A connection is closed after an hour of silence, a line over 1,024 bytes, or 64 KB of backed-up output. After a burst of 100 lines, it's slowed to 20 a second.
