@@ -53,6 +53,12 @@ pub type Canyon {
   claim every carrier in @carriers { carrier.oats + sack_weight * carrier.sacks.size <= max_load }
   // Oats leave a store only by being bought.
   claim every method except [buy] { keeps_stores(old @carriers, @carriers) }
+  // A price changes only when a store is stocked.
+  claim every method except [leave_store] { keeps_prices(old @carriers, @carriers) }
+  // Coins change only by a purchase, by cashing receipts at the end of a step, or by a tow.
+  claim every method except [buy, travel, rescue] { keeps_coins(old @carriers, @carriers) }
+  // Receipts come only from a delivery, and go only by being cashed or by a tow.
+  claim every method except [deliver, travel, rescue] { keeps_receipts(old @carriers, @carriers) }
 
 spec fn keeps_stores(before: [Carrier], after: [Carrier]) -> Bool {
   before.size <= after.size and every seat in 0..before.size {
@@ -60,9 +66,38 @@ spec fn keeps_stores(before: [Carrier], after: [Carrier]) -> Bool {
   }
 }
 
+spec fn keeps_prices(before: [Carrier], after: [Carrier]) -> Bool {
+  before.size <= after.size and every seat in 0..before.size {
+    every at in 0..place_count {
+      after[seat].stores[at].price == before[seat].stores[at].price
+    }
+  }
+}
+
+spec fn keeps_coins(before: [Carrier], after: [Carrier]) -> Bool {
+  before.size <= after.size
+    and every seat in 0..before.size { after[seat].coins == before[seat].coins }
+}
+
+spec fn keeps_receipts(before: [Carrier], after: [Carrier]) -> Bool {
+  before.size <= after.size
+    and every seat in 0..before.size { after[seat].receipts == before[seat].receipts }
+}
+
+// Nothing of anyone else's has changed: not their mule, their stores or their money.
+spec fn changes_only(seat: Seat, before: [Carrier], after: [Carrier]) -> Bool {
+  after.size == before.size
+    and every other in 0..before.size { other == seat or after[other] == before[other] }
+}
+
 pub fn Canyon.new() -> Canyon { Canyon { carriers: [] } }
 
-pub fn Canyon.add_carrier(edit self, name: Str) { @carriers.push(Carrier { name }) }
+pub fn Canyon.add_carrier(edit self, name: Str) {
+  // A carrier begins at the rim, with nothing.
+  claim @carriers == old @carriers + [Carrier { name }]
+
+  @carriers.push(Carrier { name })
+}
 
 // The most oats that fit beside the mail.
 pub fn Carrier.max_oats(self) -> Int { max_load - sack_weight * @sacks.size }
@@ -75,6 +110,14 @@ pub fn Carrier.store_at(self, place: Place) -> Store { @stores[Int(place)] }
 // oats.
 pub fn Canyon.travel(edit self, seat: Seat, to: Place) {
   require seat < @carriers.size
+  spec was = (old @carriers)[seat]
+  claim changes_only(seat, old @carriers, @carriers)
+
+  // Receipts become coins at the rim, one for one, and nowhere else.
+  claim if succeeds {
+    @carriers[seat].coins == was.coins + (if to == :rim { was.receipts } else { 0 })
+      and @carriers[seat].receipts == if to == :rim { 0 } else { was.receipts }
+  }
 
   // Below the rim, a step is fed only from the mule's own load.
   claim if succeeds and (old @carriers)[seat].place != :rim {
@@ -98,6 +141,19 @@ pub fn Canyon.travel(edit self, seat: Seat, to: Place) {
 // Adds to the carrier's own store where they stand. The price applies to the whole store.
 pub fn Canyon.leave_store(edit self, seat: Seat, amount: Amount, price: Price) {
   require seat < @carriers.size
+  spec was = (old @carriers)[seat]
+  spec here = Int(was.place)
+  claim changes_only(seat, old @carriers, @carriers)
+  claim succeeds == (was.place != :rim and amount <= was.oats)
+
+  // The store here gets the oats and the price that its owner named, and no other store changes.
+  claim if succeeds {
+    @carriers[seat].oats == was.oats - amount
+      and @carriers[seat].stores[here].oats == was.stores[here].oats + amount
+      and @carriers[seat].stores[here].price == price
+      and every at in 0..place_count { at == here or @carriers[seat].stores[at] == was.stores[at] }
+  }
+
   claim if fails { self == old self }
 
   edit carrier = @carriers[seat]
@@ -181,6 +237,7 @@ pub fn Canyon.pack(edit self, seat: Seat, sacks: [Place]) {
 // Hands over the sack for the place where the carrier stands, and returns the pay on its receipt.
 pub fn Canyon.deliver(edit self, seat: Seat, is_first: Bool) -> Int {
   require seat < @carriers.size
+  claim changes_only(seat, old @carriers, @carriers)
   claim if succeeds {
     result == (old @carriers)[seat].place.pay(is_first)
       and @carriers[seat].receipts == (old @carriers)[seat].receipts + result
@@ -245,7 +302,17 @@ fn Canyon.has_feed(self, place: Place) -> Bool {
 // The ranger tows a stranded mule to the rim. Its receipts are void, or a one-way trip would pay.
 pub fn Canyon.rescue(edit self, seat: Seat) {
   require seat < @carriers.size
+  spec was = (old @carriers)[seat]
+  claim changes_only(seat, old @carriers, @carriers)
   claim succeeds == (old self).is_stranded(seat)
+
+  // A tow costs the fee and the receipts. The carrier keeps their oats, sacks and stores.
+  claim if succeeds {
+    @carriers[seat].coins == was.coins - rescue_fee
+      and @carriers[seat]
+        == Carrier { ..was, place: :rim, receipts: 0, coins: @carriers[seat].coins }
+  }
+
   claim if fails { self == old self }
 
   if @way_home(seat) is not none { fail Refusal.not_stranded }

@@ -209,4 +209,5 @@ test "the ranger tows only the stranded, for a fee and their receipts" {
   canyon.rescue(ann)
   carrier = canyon.carriers[ann]
   expect (carrier.place, carrier.oats, carrier.receipts, carrier.coins) == (:rim, 2, 0, 5)
+  expect carrier.store_at(:spring) == Store { oats: 3, price: 5 }
 }
