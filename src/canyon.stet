@@ -51,14 +51,23 @@ pub type Canyon {
     == @carriers.sum(carrier => carrier.oats + carrier.stores.sum(store => store.oats)) + @eaten
   // No mule exceeds its load.
   claim every carrier in @carriers { carrier.oats + sack_weight * carrier.sacks.size <= max_load }
+  // A sack that has been delivered or abandoned is never carried again, so none is paid for twice.
+  claim every carrier in @carriers { carrier.has_each_sack_once() }
   // Oats leave a store only by being bought.
   claim every method except [buy] { keeps_stores(old @carriers, @carriers) }
+  // Oats are issued only for a step, and eaten only on a step or to make room for mail.
+  claim every method except [travel] { @issued == old @issued }
+  claim every method except [travel, pack] { @eaten == old @eaten }
   // A price changes only when a store is stocked.
   claim every method except [leave_store] { keeps_prices(old @carriers, @carriers) }
   // Coins change only by a purchase, by cashing receipts at the end of a step, or by a tow.
   claim every method except [buy, travel, rescue] { keeps_coins(old @carriers, @carriers) }
   // Receipts come only from a delivery, and go only by being cashed or by a tow.
   claim every method except [deliver, travel, rescue] { keeps_receipts(old @carriers, @carriers) }
+
+spec fn Carrier.has_each_sack_once(self) -> Bool {
+  every at, place in @sacks { not @closed.has(place) and not @sacks[..at].has(place) }
+}
 
 spec fn keeps_stores(before: [Carrier], after: [Carrier]) -> Bool {
   before.size <= after.size and every seat in 0..before.size {
@@ -111,7 +120,24 @@ pub fn Carrier.store_at(self, place: Place) -> Store { @stores[Int(place)] }
 pub fn Canyon.travel(edit self, seat: Seat, to: Place) {
   require seat < @carriers.size
   spec was = (old @carriers)[seat]
+  spec supply = if was.place == :rim { max_load - sack_weight * was.sacks.size } else { was.oats }
   claim changes_only(seat, old @carriers, @carriers)
+  claim succeeds == (trail.step_oats(was.place, to) is some(needed) and needed <= supply)
+
+  // A step eats just what its path does. Oats are issued only at the rim, and just fill the load.
+  claim if succeeds {
+    trail.step_oats(was.place, to) is some(needed)
+      and @eaten == old @eaten + needed
+      and @issued == old @issued + supply - was.oats
+      and @carriers[seat].oats == supply - needed
+  }
+
+  // The mule arrives with all its mail.
+  claim if succeeds {
+    @carriers[seat].place == to
+      and (@carriers[seat].sacks, @carriers[seat].closed) == (was.sacks, was.closed)
+      and @carriers[seat].stores == was.stores
+  }
 
   // Receipts become coins at the rim, one for one, and nowhere else.
   claim if succeeds {
@@ -213,10 +239,28 @@ pub fn Canyon.buy(edit self, buyer: Seat, owner: Seat, amount: Amount) -> Int {
   cost
 }
 
+// The carrier is at the rim, the sacks fit, and each is one that's still waiting there.
+pub spec fn Carrier.can_pack(self, sacks: [Place]) -> Bool {
+  @place == :rim and sack_weight * sacks.size <= max_load and every at, place in sacks {
+    place != :rim and not @closed.has(place) and not sacks[..at].has(place)
+  }
+}
+
 // Chooses the sacks for the next trip, in place of any that are on the mule. The mule eats any oats
 // from its last trip that no longer fit.
 pub fn Canyon.pack(edit self, seat: Seat, sacks: [Place]) {
   require seat < @carriers.size
+  spec was = (old @carriers)[seat]
+  claim changes_only(seat, old @carriers, @carriers)
+  claim succeeds == was.can_pack(sacks)
+
+  // The mule eats no more than it must to make room.
+  claim if succeeds {
+    @carriers[seat].oats == min(was.oats, max_load - sack_weight * sacks.size)
+      and @eaten == old @eaten + was.oats - @carriers[seat].oats
+      and @carriers[seat] == Carrier { ..was, sacks, oats: @carriers[seat].oats }
+  }
+
   claim if fails { self == old self }
 
   edit carrier = @carriers[seat]
@@ -237,10 +281,13 @@ pub fn Canyon.pack(edit self, seat: Seat, sacks: [Place]) {
 // Hands over the sack for the place where the carrier stands, and returns the pay on its receipt.
 pub fn Canyon.deliver(edit self, seat: Seat, is_first: Bool) -> Int {
   require seat < @carriers.size
+  spec was = (old @carriers)[seat]
   claim changes_only(seat, old @carriers, @carriers)
+  claim succeeds == was.sacks.has(was.place)
   claim if succeeds {
-    result == (old @carriers)[seat].place.pay(is_first)
-      and @carriers[seat].receipts == (old @carriers)[seat].receipts + result
+    result == was.place.pay(is_first)
+      and @carriers[seat].receipts == was.receipts + result
+      and @carriers[seat].closed == was.closed + [was.place]
   }
 
   claim if fails { self == old self }
@@ -255,6 +302,15 @@ pub fn Canyon.deliver(edit self, seat: Seat, is_first: Bool) -> Int {
 // Takes a sack off the mule for good.
 pub fn Canyon.unload_sack(edit self, seat: Seat, address: Place) {
   require seat < @carriers.size
+  spec was = (old @carriers)[seat]
+  claim changes_only(seat, old @carriers, @carriers)
+  claim succeeds == was.sacks.has(address)
+  claim if succeeds {
+    was.sacks.find(address) is some(at)
+      and @carriers[seat].closed == was.closed + [address]
+      and @carriers[seat].sacks == was.sacks.without(at)
+  }
+
   claim if fails { self == old self }
 
   edit carrier = @carriers[seat]
