@@ -318,21 +318,34 @@ pub fn Canyon.unload_sack(edit self, seat: Seat, address: Place) {
   carrier.closed.push(carrier.sacks.remove(at))
 }
 
+// The oats at each place, in everyone's stores.
+spec fn Canyon.feed(self) -> [Int] {
+  range_list(0, place_count).map(at => @carriers.sum(owner => owner.stores[at].oats))
+}
+
 // No route home works with the feed that's now in everyone's stores.
 pub spec fn Canyon.is_stranded(self, seat: Seat) -> Bool {
   carrier = @carriers.get(seat) else return false
-  feed = range_list(0, place_count).map(at => @carriers.sum(owner => owner.stores[at].oats))
-  route.is_stranded(carrier.place, carrier.oats, feed)
+  route.is_stranded(carrier.place, carrier.oats, @feed())
+}
+
+// A mule with no mail can walk through these places to the rim, buying what fits as it goes, and
+// no route home has fewer steps.
+pub spec fn Canyon.is_shortest_way(self, seat: Seat, way: [Place]) -> Bool {
+  carrier = @carriers.get(seat) else return false
+  route.leads_home(carrier.place, carrier.oats, @feed(), way, max_load)
+    and route.takes_at_least(carrier.place, carrier.oats, @feed(), way.size)
 }
 
 // Returns the places on a shortest way home. Following it may mean abandoning mail to make room.
 pub fn Canyon.way_home(self, seat: Seat) -> List<Place>? {
   require seat < @carriers.size
   claim (result is none) == @is_stranded(seat)
+  claim if result is some(way) { @is_shortest_way(seat, way) }
 
   var feed: [Size; place_count] = [0; place_count]
   for at in 0..place_count { feed[at] = @carriers.sum(owner => owner.stores[at].oats) }
-  prove feed == range_list(0, place_count).map(at => @carriers.sum(owner => owner.stores[at].oats))
+  prove feed == @feed()
   carrier = @carriers[seat]
   route.way_home(route.Position { place: carrier.place, oats: carrier.oats, feed })
 }

@@ -1,7 +1,7 @@
 // Finds a mule's way home, using the feed on the trail.
 part proofs/route
 
-import ./trail { Place, place_count, step_oats }
+import ./trail { Place, climb_oats, place_count, step_oats }
 
 // A mule, and the oats that are stored at each place.
 pub data Position { place: Place, oats: Size, feed: [Size; place_count] }
@@ -26,6 +26,36 @@ pub spec fn is_stranded(place: Place, oats: Int, feed: [Int]) -> Bool {
   every route: Route { not gets_home(place, oats, feed, route) }
 }
 
+pub spec fn Route.leg_count(self) -> Int {
+  claim result >= 0
+
+  if self is :leg(_, _, rest) { 1 + rest.leg_count() } else { 0 }
+}
+
+// No route that works has fewer than `steps` legs.
+pub spec fn takes_at_least(place: Place, oats: Int, feed: [Int], steps: Int) -> Bool {
+  every route: Route {
+    if gets_home(place, oats, feed, route) { route.leg_count() >= steps }
+  }
+}
+
+// A mule that can hold `max_oats` walks through just these places, and the last one is the rim. At
+// each, it picks up as much as fits.
+pub spec fn leads_home(place: Place, oats: Int, feed: [Int], way: [Place], max_oats: Int) -> Bool {
+  to = way.first() else return place == :rim
+  eaten = step_oats(place, to) else return false
+  stored = feed.get(Int(place)) else return false
+  taken = min(stored, max_oats - oats)
+  left = feed.with_item_at(Int(place), stored - taken)
+  place != :rim
+    and eaten <= oats + taken
+    and leads_home(to, oats + taken - eaten, left, way[1..], max_oats)
+}
+
+pub spec fn climbs_out_from_anywhere(oats: Int) -> Bool {
+  every place: Place { climb_oats * place.depth <= oats }
+}
+
 // Picks up everything here, and takes a step. The search needs no other move, since oats on the
 // mule are at least as useful as oats left behind. It can ignore the load limit because a full load
 // of oats climbs out from anywhere.
@@ -42,38 +72,55 @@ fn Position.step(self, to: Place) -> Position? {
 // Returns the places on a shortest way home, ending at the rim, or none if the mule is stranded.
 pub fn way_home(start: Position) -> List<Place>? {
   claim (result is none) == is_stranded(start.place, start.oats, start.feed)
+  claim if result is some(way) {
+    takes_at_least(start.place, start.oats, start.feed, way.size)
+  }
+
+  claim every max_oats: Int {
+    if result is some(way) and start.oats <= max_oats and climbs_out_from_anywhere(max_oats) {
+      leads_home(start.place, start.oats, start.feed, way, max_oats)
+    }
+  }
 
   // This is a breadth-first search. Each step eats, so it runs out of positions.
   var found: List<Position> = [start], ways: List<List<Place>> = [[]], seen = Set<Position>()
   var done = 0
   while done < found.size {
-    invariant done <= found.size and found.has(start)
+    invariant done <= found.size and is_search(start, found, ways, done)
     invariant every position in seen { found.has(position) }
-    invariant every at in 0..done { stays_within(found[at], found) }
-    invariant every position in found {
-      if is_stuck(start) { is_stuck(position) }
-    }
 
     here = found[done]
     if here.place == :rim {
       prove gets_home(here.place, here.oats, here.feed, :end)
+      prove every route: Route {
+        if gets_home(start.place, start.oats, start.feed, route) {
+          route.leg_count() >= ways[done].size
+        }
+      } by {
+        no_shortcut(found, ways, done, 0, start.oats, start.feed, route)
+      }
+
+      prove every max_oats: Int {
+        if start.oats <= max_oats and climbs_out_from_anywhere(max_oats) {
+          leads_home(start.place, start.oats, start.feed, ways[done], max_oats)
+        }
+      } by {
+        fits_the_load(start.place, start.oats, start.feed, ways[done], here, max_oats)
+      }
+
       return ways[done]
     }
 
     for index, to in Place.all {
-      invariant done < found.size and found[done] == here and found.has(start)
+      invariant done < found.size and found[done] == here and is_search(start, found, ways, done)
       invariant every position in seen { found.has(position) }
-      invariant every at in 0..done { stays_within(found[at], found) }
-      invariant every position in found {
-        if is_stuck(start) { is_stuck(position) }
-      }
-
       invariant every tried: Place {
-        if Int(tried) < index { steps_within(here, tried, found) }
+        if Int(tried) < index { is_step_found(found, ways, done, tried) }
       }
 
       next = here.step(to) else continue
       proof stays_stuck(here, next)
+      proof arrives_further(start.place, start.oats, start.feed, ways[done], here, next)
       if seen.add(next) {
         found.push(next)
         ways.push(ways[done] + [to])
@@ -84,7 +131,7 @@ pub fn way_home(start: Position) -> List<Place>? {
   }
 
   prove every route: Route { not gets_home(start.place, start.oats, start.feed, route) } by {
-    no_escape(found, start, start.oats, start.feed, route)
+    no_shortcut(found, ways, done, 0, start.oats, start.feed, route)
   }
 
   none
