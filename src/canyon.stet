@@ -6,6 +6,7 @@ pub const max_load = 12
 pub const sack_weight = 2
 pub const max_price = 10
 pub const rescue_fee = 5
+const no_feed: [Size; place_count] = [0; place_count]
 
 // A carrier's position in `Canyon.carriers`, which is also the order of play.
 pub type Seat = Size
@@ -343,7 +344,7 @@ pub fn Canyon.way_home(self, seat: Seat) -> List<Place>? {
   claim (result is none) == @is_stranded(seat)
   claim if result is some(way) { @is_shortest_way(seat, way) }
 
-  var feed: [Size; place_count] = [0; place_count]
+  var feed = no_feed
   for at in 0..place_count { feed[at] = @carriers.sum(owner => owner.stores[at].oats) }
   prove feed == @feed()
   carrier = @carriers[seat]
@@ -352,7 +353,26 @@ pub fn Canyon.way_home(self, seat: Seat) -> List<Place>? {
 
 pub fn Canyon.outlook(self, seat: Seat) -> Outlook {
   require seat < @carriers.size
+  spec mule = @carriers[seat]
   claim (result is :stranded) == @is_stranded(seat)
+  claim (result is :safe) == (mule.oats >= trail.climb_oats * mule.place.depth)
+
+  // Whoever is called safe gets home even if rivals buy every oat on the trail.
+  claim if result is :safe { not route.is_stranded(mule.place, mule.oats, no_feed) }
+
+  // A warning gives the shortfall, and names the places that have feed on the way home.
+  claim if result is :at_risk(short, named) and @way_home(seat) returns some(shown) {
+    short == trail.climb_oats * mule.place.depth - mule.oats and every place: Place {
+      named.has(place) == ((place == mule.place or shown.has(place)) and @feed()[Int(place)] > 0)
+    }
+  }
+
+  prove if mule.oats >= trail.climb_oats * mule.place.depth {
+    not @is_stranded(seat) and not route.is_stranded(mule.place, mule.oats, no_feed)
+  } by {
+    route.climb_works(mule.place, mule.oats, @feed())
+    route.climb_works(mule.place, mule.oats, no_feed)
+  }
 
   way = @way_home(seat) else return :stranded
   carrier = @carriers[seat]

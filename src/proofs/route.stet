@@ -193,7 +193,7 @@ spec fn climb(place: Place, taken: Int) -> Route {
   if place == :rim { :end } else { :leg(taken, uphill(place), climb(uphill(place), 0)) }
 }
 
-proof fn climb_works(place: Place, oats: Int, feed: [Int]) {
+pub proof fn climb_works(place: Place, oats: Int, feed: [Int]) {
   require feed.size == place_count, every stored in feed { stored >= 0 }
   require oats + feed[Int(place)] >= climb_oats * place.depth
   claim any route: Route {
