@@ -1,5 +1,7 @@
 // One season: whose turn it is, what they may do with it, and who wins.
-import ./canyon { Amount, Canyon, Outlook, Price, Seat }
+part game_rules
+
+import ./canyon { Amount, Canyon, Carrier, Outlook, Price, Seat }
 import ./trail { Place }
 
 pub const season_days = 30
@@ -36,9 +38,24 @@ pub type Game {
   pub readonly playing: List<Seat>,  // those who haven't retired, in order
   first_mail_day: Map<Place, Int> = Map(),
 }
+  // The turn is always that of someone who is still playing.
+  claim if @turn is some(seat) { @playing.has(seat) }
+  // The game goes on until its last day, unless everyone has retired.
+  claim 1 <= @day <= season_days
+  claim @turn is not none or @day == season_days or @playing.is_empty()
+  claim every seat in @playing { seat < @canyon.carriers.size }
+  claim every later in 0..@playing.size {
+    every at in 0..later { @playing[at] < @playing[later] }
+  }
+  // Nobody is put out of the game except by retiring, and only that or a move passes the turn.
+  claim every method except [retire] { @playing == old @playing }
+  claim every method except [play, retire] { @turn == old @turn and @day == old @day }
 
 pub fn Game.new(names: [Text]) -> Game {
   require not names.is_empty()
+  claim result.day == 1 and result.turn == 0
+  claim result.playing.size == names.size and every at, seat in result.playing { seat == at }
+  claim result.canyon.carriers == names.map(name => Carrier { name })
 
   var canyon = Canyon()
   for name in names { canyon.add_carrier(name) }
@@ -57,6 +74,15 @@ pub fn Game.play(edit self, seat: Seat, action: Action) -> List<Event> {
   claim if old @turn != seat { fails }
   claim if fails { identical(self, old self) }
 
+  // A whole move passes the turn on, and a free action doesn't.
+  claim if succeeds {
+    if action is :pack(_) | :buy(_, _) | :abandon(_) {
+      @turn == seat and @day == old @day
+    } else {
+      @has_passed_turn(seat, old @day)
+    }
+  }
+
   // Nobody is announced as stranded who has a route home.
   claim if succeeds {
     every event in result {
@@ -72,7 +98,7 @@ pub fn Game.play(edit self, seat: Seat, action: Action) -> List<Event> {
     if outlook != outlooks[at] { events.push(:outlook_changed(player, outlook)) }
   }
 
-  if action.ends_turn() { @pass_turn_from(seat) }
+  if action.ends_turn() { (@day, @turn) = next_turn(@playing, @day, seat) }
   events
 }
 
@@ -151,20 +177,36 @@ fn Game.cheapest_seller(self, buyer: Seat) -> Seat {
 
 // The carrier takes no more turns and can't win. Their mule and their stores stay where they are.
 pub fn Game.retire(edit self, seat: Seat) {
+  claim every player: Seat {
+    @playing.has(player) == (player != seat and (old @playing).has(player))
+  }
+
+  claim @canyon == old @canyon
+  claim if old @turn == seat {
+    @has_passed_turn(seat, old @day)
+  } else {
+    @turn == old @turn and @day == old @day
+  }
+
   @playing.retain(player => player != seat)
-  if @turn == seat { @pass_turn_from(seat) }
+  if @turn == seat { (@day, @turn) = next_turn(@playing, @day, seat) }
 }
 
-fn Game.pass_turn_from(edit self, seat: Seat) {
-  @turn = @playing.first_where(player => player > seat)
-  if @turn is none and @day < season_days {
-    @day += 1
-    @turn = @playing.first()
-  }
+// Returns the day and the seat of the turn that follows this one.
+fn next_turn(playing: [Seat], day: Int, seat: Seat) -> (Int, Seat?) {
+  later = playing.first_where(player => player > seat)
+  if later is none and day < season_days { (day + 1, playing.first()) } else { (day, later) }
 }
 
 // Those with the most coins. Receipts count only once they've reached the rim.
 pub fn Game.leaders(self) -> List<Seat> {
+  claim every seat: Seat {
+    result.has(seat)
+      == (@playing.has(seat) and not any rival in @playing {
+        @canyon.carriers[rival].coins > @canyon.carriers[seat].coins
+      })
+  }
+
   carriers = @canyon.carriers
   @playing.filter(seat => @playing.all(rival => carriers[rival].coins <= carriers[seat].coins))
 }
