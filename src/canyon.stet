@@ -116,12 +116,16 @@ pub fn Carrier.room(self) -> Int { @max_oats() - @oats }
 
 pub fn Carrier.store_at(self, place: Place) -> Store { @stores[Int(place)] }
 
+pub spec fn Carrier.oats_for_step(self) -> Int {
+  if @place == :rim { max_load - sack_weight * @sacks.size } else { @oats }
+}
+
 // Takes one step. A mule that sets out from the rim first has the rest of its load filled with
 // oats.
 pub fn Canyon.travel(edit self, seat: Seat, to: Place) {
   require seat < @carriers.size
   spec was = (old @carriers)[seat]
-  spec supply = if was.place == :rim { max_load - sack_weight * was.sacks.size } else { was.oats }
+  spec supply = was.oats_for_step()
   claim changes_only(seat, old @carriers, @carriers)
   claim succeeds == (trail.step_oats(was.place, to) is some(needed) and needed <= supply)
 
@@ -133,7 +137,8 @@ pub fn Canyon.travel(edit self, seat: Seat, to: Place) {
       and @carriers[seat].oats == supply - needed
   }
 
-  // The mule arrives with all its mail.
+  // The mule arrives with all its mail, and the feed on the trail is as it was.
+  claim @feed() == (old self).feed()
   claim if succeeds {
     @carriers[seat].place == to
       and (@carriers[seat].sacks, @carriers[seat].closed) == (was.sacks, was.closed)
@@ -320,7 +325,7 @@ pub fn Canyon.unload_sack(edit self, seat: Seat, address: Place) {
 }
 
 // The oats at each place, in everyone's stores.
-spec fn Canyon.feed(self) -> [Int] {
+pub spec fn Canyon.feed(self) -> [Int] {
   range_list(0, place_count).map(at => @carriers.sum(owner => owner.stores[at].oats))
 }
 

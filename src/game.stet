@@ -1,8 +1,9 @@
 // One season: whose turn it is, what they may do with it, and who wins.
 part game_rules
 
-import ./canyon { Amount, Canyon, Carrier, Outlook, Price, Seat }
-import ./trail { Place }
+import ./canyon { Amount, Canyon, Carrier, Outlook, Price, Seat, max_load, sack_weight }
+import ./route
+import ./trail { Place, place_count, step_oats }
 
 pub const season_days = 30
 
@@ -71,8 +72,13 @@ pub fn Action.ends_turn(self) -> Bool {
 
 // Returns what happened, and then a warning or an all-clear for each carrier that it affects.
 pub fn Game.play(edit self, seat: Seat, action: Action) -> List<Event> {
-  claim if old @turn != seat { fails }
+  claim succeeds == (old @turn == seat and is_allowed(old @canyon, seat, action))
   claim if fails { identical(self, old self) }
+
+  // Nobody is told that a step would strand them if it would leave a route home.
+  claim if fails Refusal.would_be_stranded(_) {
+    action is :go(to, false) and would_strand(old @canyon, seat, to)
+  }
 
   // A whole move passes the turn on, and a free action doesn't.
   claim if succeeds {
@@ -162,9 +168,25 @@ fn Game.seat_named(self, name: Str) -> Seat {
 
 // The buyer's own oats are the cheapest, and a tie goes to the earlier seat.
 fn Game.cheapest_seller(self, buyer: Seat) -> Seat {
+  require buyer < @canyon.carriers.size
+  claim if succeeds { is_best_offer(@canyon.carriers, buyer, result) }
+  claim if fails {
+    every owner in @canyon.carriers { owner.stores[Int(@canyon.carriers[buyer].place)].oats == 0 }
+  }
+
   place = @canyon.carriers[buyer].place
   var offers = List<(Int, Seat)>()
   for owner, carrier in @canyon.carriers {
+    invariant every offer in offers {
+      offer.1 < owner and offer_of(@canyon.carriers, buyer, offer.1) == offer.0
+    }
+
+    invariant every seen in 0..owner {
+      if offer_of(@canyon.carriers, buyer, seen) is some(cost) {
+        any offer in offers { offer.0 == cost and offer.1 == seen }
+      }
+    }
+
     store = carrier.store_at(place)
     if store.oats > 0 {
       offers.push((if owner == buyer { 0 } else { store.price }, owner))
@@ -172,7 +194,21 @@ fn Game.cheapest_seller(self, buyer: Seat) -> Seat {
   }
 
   (_, cheapest) = offers.min() else fail Refusal.no_store_here
+  prove every rival in 0..@canyon.carriers.size {
+    if offer_of(@canyon.carriers, buyer, rival) is some(cost) {
+      offer_of(@canyon.carriers, buyer, cheapest) is some(least)
+        and (least < cost or (least == cost and cheapest <= rival))
+    }
+  }
+
   cheapest
+}
+
+// What each of the owner's oats would cost the buyer, if there are any where the buyer stands.
+spec fn offer_of(carriers: [Carrier], buyer: Seat, owner: Int) -> Int? {
+  if buyer >= carriers.size or owner < 0 or owner >= carriers.size { return none }
+  store = carriers[owner].stores[Int(carriers[buyer].place)]
+  if store.oats == 0 { none } else if owner == buyer { 0 } else { store.price }
 }
 
 // The carrier takes no more turns and can't win. Their mule and their stores stay where they are.

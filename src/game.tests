@@ -80,6 +80,16 @@ test "a buyer gets their own oats first, or else the cheapest, unless they name 
   expect game.canyon.carriers.map(carrier => carrier.coins) == [7, 6, -13]
 }
 
+test "between equal prices, the earlier seat sells, even if it has too few" {
+  var game = Game(["ann", "bob", "cat"])
+  game.run(bob, [go(:juniper), :store(2, 4)])
+  game.run(ann, [go(:juniper), :store(1, 4)])
+  game.run(cat, [go(:juniper), go(:mine), go(:juniper), :wait])
+  expect game.run(cat, [:buy(2, none)]) fails canyon.Refusal.not_for_sale(1)
+  expect game.run(cat, [:buy(1, none)]) == [:bought(cat, ann, 1, 4)]
+  expect game.run(cat, [:buy(2, none)]) == [:bought(cat, bob, 2, 8)]
+}
+
 test "the season ends after everyone's turn on its last day" {
   var game = Game(["ann", "bob"])
   for _ in 0..30 {

@@ -15,3 +15,58 @@ pub spec fn Game.has_passed_turn(self, seat: Seat, day: Int) -> Bool {
     @turn is none
   }
 }
+
+// What a carrier may do on their turn.
+pub spec fn is_allowed(canyon: Canyon, seat: Seat, action: Action) -> Bool {
+  carriers = canyon.carriers
+  mover = carriers.get(seat) else return false
+  match action {
+    :pack(sacks) => mover.can_pack(sacks)
+    :buy(amount, name) => {
+      mover.oats + amount + sack_weight * mover.sacks.size <= max_load
+        and any owner in 0..carriers.size {
+          is_seller(carriers, seat, name, owner)
+            and amount <= carriers[owner].stores[Int(mover.place)].oats
+        }
+    }
+    :abandon(address) => mover.sacks.has(address)
+    :go(to, even_if_stranded) => {
+      step_oats(mover.place, to) is some(eaten)
+        and eaten <= mover.oats_for_step()
+        and (even_if_stranded or not would_strand(canyon, seat, to))
+    }
+    :deliver => mover.sacks.has(mover.place)
+    :store(amount, _) => mover.place != :rim and amount <= mover.oats
+    :rescue => canyon.is_stranded(seat)
+    :wait => true
+  }
+}
+
+pub spec fn would_strand(canyon: Canyon, seat: Seat, to: Place) -> Bool {
+  mover = canyon.carriers.get(seat) else return false
+  eaten = step_oats(mover.place, to) else return false
+  route.is_stranded(to, mover.oats_for_step() - eaten, canyon.feed())
+}
+
+// A purchase is from the owner whom the buyer named, or else from the best offer.
+pub spec fn is_seller(carriers: [Carrier], buyer: Seat, name: Text?, owner: Int) -> Bool {
+  named = name else return is_best_offer(carriers, buyer, owner)
+  0 <= owner < carriers.size
+    and carriers[owner].name == named
+    and not any earlier in 0..owner { carriers[earlier].name == named }
+}
+
+// The buyer's own oats come first, then the lowest price, and then the earlier seat.
+spec fn is_best_offer(carriers: [Carrier], buyer: Seat, owner: Int) -> Bool {
+  if buyer >= carriers.size or owner < 0 or owner >= carriers.size { return false }
+  here = Int(carriers[buyer].place)
+  offer = carriers[owner].stores[here]
+  if offer.oats == 0 { return false }
+  if carriers[buyer].stores[here].oats > 0 { return owner == buyer }
+
+  every rival in 0..carriers.size {
+    carriers[rival].stores[here].oats == 0
+      or carriers[rival].stores[here].price > offer.price
+      or (carriers[rival].stores[here].price == offer.price and rival >= owner)
+  }
+}
