@@ -1,7 +1,7 @@
 // One season: whose turn it is, what they may do with it, and who wins.
 part game_rules
 
-import ./canyon { Amount, Canyon, Carrier, Outlook, Price, Seat, max_load, sack_weight }
+import ./canyon { Amount, Canyon, Carrier, Outlook, Price, Seat, max_load, rescue_fee, sack_weight }
 import ./route
 import ./trail { Place, place_count, step_oats }
 
@@ -51,6 +51,8 @@ pub type Game {
   // Nobody is put out of the game except by retiring, and only that or a move passes the turn.
   claim every method except [retire] { @playing == old @playing }
   claim every method except [play, retire] { @turn == old @turn and @day == old @day }
+  // Only a move changes anything on the trail.
+  claim every pub method except [play] { @canyon == old @canyon }
 
 pub fn Game.new(names: [Text]) -> Game {
   require not names.is_empty()
@@ -74,6 +76,48 @@ pub fn Action.ends_turn(self) -> Bool {
 pub fn Game.play(edit self, seat: Seat, action: Action) -> List<Event> {
   claim succeeds == (old @turn == seat and is_allowed(old @canyon, seat, action))
   claim if fails { identical(self, old self) }
+
+  // A move does just what its player asked for, to every store, every purse and every mule.
+  spec before = (old @canyon).carriers
+  claim @canyon.carriers.size == before.size
+  claim if succeeds {
+    every owner in 0..before.size {
+      has_right_stores(@canyon.carriers[owner], owner, before, seat, action)
+    }
+  }
+
+  claim if succeeds {
+    every who in 0..before.size {
+      is_right_gain(@canyon.carriers[who].coins - before[who].coins, who, before, seat, action)
+    }
+  }
+
+  claim every rival in 0..before.size {
+    rival == seat or is_same_mule(@canyon.carriers[rival], before[rival])
+  }
+
+  claim if succeeds {
+    has_moved(
+      @canyon.carriers[seat],
+      before[seat],
+      action,
+      (old self).is_first_at(before[seat].place),
+    )
+  }
+
+  claim if succeeds {
+    @canyon.issued - (old @canyon).issued
+      == if action is :go(_, _) { before[seat].oats_for_step() - before[seat].oats } else { 0 }
+  }
+
+  // A place's first mail is remembered, so that nobody is first there on a later day.
+  claim every place: Place {
+    if succeeds and action is :deliver and place == before[seat].place {
+      @first_mail_day.get(place) == ((old @first_mail_day).get(place) else old @day)
+    } else {
+      @first_mail_day.get(place) == (old @first_mail_day).get(place)
+    }
+  }
 
   // Nobody is told that a step would strand them if it would leave a route home.
   claim if fails Refusal.would_be_stranded(_) {
@@ -217,7 +261,6 @@ pub fn Game.retire(edit self, seat: Seat) {
     @playing.has(player) == (player != seat and (old @playing).has(player))
   }
 
-  claim @canyon == old @canyon
   claim if old @turn == seat {
     @has_passed_turn(seat, old @day)
   } else {

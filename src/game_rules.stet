@@ -70,3 +70,98 @@ spec fn is_best_offer(carriers: [Carrier], buyer: Seat, owner: Int) -> Bool {
       or (carriers[rival].stores[here].price == offer.price and rival >= owner)
   }
 }
+
+// After `seat`'s move, this owner's stores have just the oats and prices that they should.
+pub spec fn has_right_stores(
+  now: Carrier,
+  owner: Seat,
+  before: [Carrier],
+  seat: Seat,
+  action: Action,
+) -> Bool {
+  mover = before.get(seat) else return false
+  was = before.get(owner) else return false
+  every at in 0..place_count {
+    if at == Int(mover.place) and action is :store(amount, price) and owner == seat {
+      now.stores[at].oats == was.stores[at].oats + amount and now.stores[at].price == price
+    } else if at == Int(mover.place)
+        and action is :buy(amount, name)
+        and is_seller(before, seat, name, owner) {
+      now.stores[at].oats == was.stores[at].oats - amount
+        and now.stores[at].price == was.stores[at].price
+    } else {
+      now.stores[at] == was.stores[at]
+    }
+  }
+}
+
+// The coins that `who` gains by `seat`'s move, which are negative for a loss.
+pub spec fn is_right_gain(
+  gain: Int,
+  who: Seat,
+  before: [Carrier],
+  seat: Seat,
+  action: Action,
+) -> Bool {
+  mover = before.get(seat) else return false
+  match action {
+    :buy(amount, name) => every owner in 0..before.size {
+      if is_seller(before, seat, name, owner) {
+        cost = amount * before[owner].stores[Int(mover.place)].price
+        gain == (if who == owner { cost } else { 0 }) - (if who == seat { cost } else { 0 })
+      }
+    }
+    :go(:rim, _) if who == seat => gain == mover.receipts
+    :rescue if who == seat => gain == -rescue_fee
+    else => gain == 0
+  }
+}
+
+// Nothing has changed, except perhaps the carrier's stores and coins.
+pub spec fn is_same_mule(now: Carrier, was: Carrier) -> Bool {
+  now == Carrier { ..was, stores: now.stores, coins: now.coins }
+}
+
+// What a move does to its player's own mule and receipts.
+pub spec fn has_moved(now: Carrier, was: Carrier, action: Action, is_first: Bool) -> Bool {
+  match action {
+    :pack(sacks) => {
+      now.oats == min(was.oats, max_load - sack_weight * sacks.size)
+        and is_same_mule(now, Carrier { ..was, sacks, oats: now.oats })
+    }
+    :buy(amount, _) => {
+      now.oats == was.oats + amount and is_same_mule(now, Carrier { ..was, oats: now.oats })
+    }
+    :abandon(address) => {
+      has_unloaded(now, was, address)
+        and is_same_mule(now, Carrier { ..was, sacks: now.sacks, closed: now.closed })
+    }
+    :go(place, _) => {
+      receipts = if place == :rim { 0 } else { was.receipts }
+      step_oats(was.place, place) is some(eaten)
+        and now.oats == was.oats_for_step() - eaten
+        and is_same_mule(now, Carrier { ..was, place, receipts, oats: now.oats })
+    }
+    :deliver => {
+      has_unloaded(now, was, was.place)
+        and now.receipts == was.receipts + was.place.pay(is_first)
+        and (now.name, now.place, now.oats) == (was.name, was.place, was.oats)
+    }
+    :store(amount, _) => {
+      now.oats == was.oats - amount and is_same_mule(now, Carrier { ..was, oats: now.oats })
+    }
+    :rescue => is_same_mule(now, Carrier { ..was, place: :rim, receipts: 0 })
+    :wait => is_same_mule(now, was)
+  }
+}
+
+spec fn has_unloaded(now: Carrier, was: Carrier, address: Place) -> Bool {
+  was.sacks.find(address) is some(at)
+    and now.sacks == was.sacks.without(at)
+    and now.closed == was.closed + [address]
+}
+
+// No mail reached this place on an earlier day.
+pub spec fn Game.is_first_at(self, place: Place) -> Bool {
+  @first_mail_day.get(place) is none or @first_mail_day.get(place) == @day
+}
