@@ -140,10 +140,34 @@ pub fn Game.play(edit self, seat: Seat, action: Action) -> List<Event> {
     }
   }
 
+  // Every warning and all-clear is true too.
+  claim if succeeds {
+    every event in result {
+      if event is :outlook_changed(who, told) { danger_told(told) == danger_of(@canyon, who) }
+    }
+  }
+
+  // Each player who becomes stranded, at risk or safe is announced, whoever's move it was.
+  claim if succeeds {
+    every who in @playing {
+      danger_of(@canyon, who) == danger_of(old @canyon, who) or is_announced(who, result)
+    }
+  }
+
   if @turn != seat { fail Refusal.not_your_turn }
   outlooks = @playing.map(player => @canyon.outlook(player))
+  prove every at, player in @playing { danger_told(outlooks[at]) == danger_of(@canyon, player) }
   var events = @carry_out(seat, action)
   for at, player in @playing {
+    invariant every event in events {
+      if event is :outlook_changed(who, told) { danger_told(told) == danger_of(@canyon, who) }
+    }
+
+    invariant every done in 0..at {
+      danger_of(@canyon, @playing[done]) == danger_told(outlooks[done])
+        or is_announced(@playing[done], events)
+    }
+
     outlook = @canyon.outlook(player)
     if outlook != outlooks[at] { events.push(:outlook_changed(player, outlook)) }
   }

@@ -165,3 +165,23 @@ spec fn has_unloaded(now: Carrier, was: Carrier, address: Place) -> Bool {
 pub spec fn Game.is_first_at(self, place: Place) -> Bool {
   @first_mail_day.get(place) is none or @first_mail_day.get(place) == @day
 }
+
+pub spec type Danger = safe | at_risk | stranded
+
+pub spec fn danger_of(canyon: Canyon, seat: Seat) -> Danger {
+  if canyon.is_stranded(seat) { return :stranded }
+  mule = canyon.carriers.get(seat) else return :safe
+  if mule.oats >= trail.climb_oats * mule.place.depth { :safe } else { :at_risk }
+}
+
+pub spec fn danger_told(outlook: Outlook) -> Danger {
+  match outlook {
+    :safe => :safe
+    :at_risk(_, _) => :at_risk
+    :stranded => :stranded
+  }
+}
+
+pub spec fn is_announced(seat: Seat, events: [Event]) -> Bool {
+  any event in events { event is :outlook_changed(who, _) and who == seat }
+}
