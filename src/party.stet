@@ -21,8 +21,55 @@ pub type Party {
   season: Game? = none,
   turn_began: MonotonicTime = MonotonicTime.distant_past(),
 }
+  claim @players.size <= max_players
+  claim every later in 0..@players.size {
+    every at in 0..later {
+      @players[at].client != @players[later].client and @players[at].name != @players[later].name
+    }
+  }
+  // During a season, those who are still playing are just those at the table, each with the mule
+  // that has their name. So the turn never rests with someone who has gone.
+  claim if @season is some(season) {
+    season.playing == @players.map(player => player.seat) and every player in @players {
+      season.canyon.carriers.get(player.seat) is some(carrier) and carrier.name == player.name
+    }
+  }
+  // A season that's over is cleared at once, so that the table can start another.
+  claim every pub method {
+    if not (old self).is_stalled() { not @is_stalled() }
+  }
 
-pub fn Party.new() -> Party { Party {} }
+spec fn Party.is_stalled(self) -> Bool { @season is some(season) and season.turn is none }
+
+spec fn Party.has_turn(self, client: ClientId) -> Bool {
+  @season is some(season)
+    and any player in @players { player.client == client and season.turn == player.seat }
+}
+
+// The next player has the turn and a fresh clock, or else nobody has a turn left.
+spec fn Party.has_moved_on(self, before: Party, now: MonotonicTime) -> Bool {
+  was = before.season else return false
+  seat = was.turn else return false
+  if @season is some(season) {
+    season.has_passed_turn(seat, was.day) and @turn_began == now
+  } else {
+    @players.is_empty()
+      or (was.day == game.season_days and every other in was.playing { other <= seat })
+  }
+}
+
+// The same player has the turn, and their clock is still running.
+spec fn Party.has_same_turn(self, before: Party) -> Bool {
+  @turn_began == before.turn_began
+    and @season?.turn == before.season?.turn
+    and @season?.day == before.season?.day
+}
+
+pub fn Party.new() -> Party {
+  claim result.season is none
+
+  Party {}
+}
 
 pub fn Party.is_empty(self) -> Bool { @players.is_empty() }
 
@@ -43,6 +90,9 @@ pub fn Party.look(self) -> Text {
 }
 
 pub fn Party.join(edit self, client: ClientId, name: Str) -> List<Message> {
+  require not @players.any(player => player.client == client)
+  claim @has_same_turn(old self)
+
   if @season is not none or @players.size >= max_players {
     why = if @season is none { "full" } else { "in the middle of a season" }
     fail Refused { text: "That table is {why}. Open another with: join NAME TABLE\n" }
@@ -57,6 +107,9 @@ pub fn Party.join(edit self, client: ClientId, name: Str) -> List<Message> {
 }
 
 pub fn Party.start(edit self, now: MonotonicTime) -> List<Message> {
+  claim succeeds == (old @season is none)
+  claim if succeeds { @turn_began == now } else { identical(self, old self) }
+
   if @season is not none { fail Refused { text: "The season has already begun.\n" } }
   for seat in 0..@players.size { @players[seat].seat = seat }
   names = @players.map(player => player.name)
@@ -71,6 +124,23 @@ pub fn Party.start(edit self, now: MonotonicTime) -> List<Message> {
 }
 
 pub fn Party.act(edit self, client: ClientId, action: Action, now: MonotonicTime) -> List<Message> {
+  // A client moves only on their own turn, and can then make any move that the game allows.
+  claim succeeds
+    == ((old self).has_turn(client)
+      and old @season is some(was)
+      and was.turn is some(mover)
+      and game.is_allowed(was.canyon, mover, action))
+
+  // The game is given that move, once.
+  claim before Game.play(_, _, played) { played == action }
+  claim if succeeds { Game.play.calls.size == 1 }
+
+  // Neither a refusal nor a free action buys any time.
+  claim if fails { identical(self, old self) }
+  claim if succeeds {
+    if action.ends_turn() { @has_moved_on(old self, now) } else { @has_same_turn(old self) }
+  }
+
   seat = @player(client).seat
   edit season = @season else fail Refused { text: "The season hasn't begun. Try: start\n" }
   events = season.play(seat, action) catch e {
@@ -89,6 +159,14 @@ pub fn Party.act(edit self, client: ClientId, action: Action, now: MonotonicTime
 }
 
 pub fn Party.leave(edit self, client: ClientId, now: MonotonicTime) -> List<Message> {
+  // A player who leaves on their turn passes it on, and anyone else leaves it where it is.
+  claim every player in @players { player.client != client }
+  claim if (old self).has_turn(client) {
+    @has_moved_on(old self, now)
+  } else {
+    @has_same_turn(old self)
+  }
+
   leaver = @player(client)
   var messages = @tell_all("{leaver.name} leaves the table.\n")
   @players.retain(player => player.client != client)
@@ -108,6 +186,16 @@ pub fn Party.is_overdue(self, now: MonotonicTime) -> Bool {
 }
 
 pub fn Party.skip_turn_if_overdue(edit self, now: MonotonicTime) -> List<Message> {
+  // A turn is skipped exactly when it has kept a rival waiting for two minutes.
+  claim if old @season is not none and old @players.size > 1 and now - old @turn_began >= 2m {
+    @has_moved_on(old self, now)
+  } else {
+    identical(self, old self)
+  }
+
+  // The late player only waits.
+  claim before Party.act(_, _, action, _) { action is :wait }
+
   if not @is_overdue(now) { return [] }
   late = @player_to_move() else panic("a season is cleared as soon as it's over")
   notice = @tell_all("{late.name} is out of time.\n")
