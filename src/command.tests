@@ -10,6 +10,29 @@ test "case and spacing don't matter, and a place can be shortened" {
   expect parse("buy 3 from Bob") == :act(:buy(3, "bob"))
 }
 
+test "every amount and price that can be typed reaches the game as it was typed" {
+  for amount in 1..=12 {
+    expect parse("buy {amount}") == :act(:buy(amount, none))
+    expect parse("buy {amount} from bob") == :act(:buy(amount, "bob"))
+    for price in 1..=10 {
+      expect parse("store {amount} at {price}") == :act(:store(amount, price))
+    }
+  }
+}
+
+test "every place can be named in full or by its first letter" {
+  place = each(Place.all)
+  word = each(place.name, place.name[..1])
+  expect parse("go {word}") == :act(:go(place, false))
+  expect parse("go {word} anyway") == :act(:go(place, true))
+  expect parse("abandon {word}") == :act(:abandon(place))
+  expect parse("pack {word}") == :act(:pack([place]))
+}
+
+test "a name may have sixteen letters" {
+  expect parse("join abcdefghijklmnop") == :join("abcdefghijklmnop", "canyon")
+}
+
 test "a bad number, name or place is refused" {
   line = each(
     "buy 0",
@@ -21,6 +44,7 @@ test "a bad number, name or place is refused" {
     "store 1 at -3",
     "store 5",
     "go",
+    "go bottom maybe",
     "go bottoms",
     "pack m x",
     "join a\u{1b}b",

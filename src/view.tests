@@ -65,3 +65,30 @@ test "the fixed screens fit 80 columns" {
   screen: Text = each(welcome, help, rules(), map())
   expect screen.ends_with("\n") and screen.lines().all(line => line.size <= 80)
 }
+
+test "the prompt shows every store here, with its owner's price" {
+  var season = Game(["ann", "bob"])
+  play(edit season, "go j,go j,store 4 at 3,store 2 at 9")
+  expect prompt(season, 1).ends_with("  Stores here: 4 of ann's at 3, 2 of bob's at 9.\n")
+}
+
+test "the scores put the richest first, and leave out whoever has gone" {
+  var season = Game(["ann", "bob", "cat"])
+  play(edit season, "go j,go j,go j,wait,store 1 at 2,store 1 at 9,buy 1,wait,buy 1,wait")
+  season.retire(2)
+  expect look(season).contains("\ncat      juniper    10      9         0  retired")
+  expect final_scores(season).ends_with("over.\n  ann: -2 coins\n  bob: -7 coins\nann wins!\n")
+
+  season = Game(["ann", "bob"])
+  play(edit season, "go j,go j,wait,store 1 at 2,buy 1")
+  expect final_scores(season).ends_with("over.\n  bob: 2 coins\n  ann: -2 coins\nbob wins!\n")
+}
+
+test "the map and the board show what mail pays now" {
+  expect map().contains("bottom             pays 60, or 70 if you're first\n")
+
+  var season = Game(["ann"])
+  play(edit season, "pack j,go j,deliver")
+  expect look(season).contains("\njuniper       1     4")
+  expect look(season).contains("\noverlook      1     6")
+}
