@@ -1,3 +1,5 @@
+import random
+
 test "nothing is kept once everyone has gone" {
   var lobby = Lobby {}, tx = Tx.for_test()
   ids = [lobby.connect(), lobby.connect()]
@@ -14,3 +16,54 @@ test "the outbox of a client that doesn't read stops growing" {
   outbox = lobby.take_outbox(id)
   expect outbox.is_last and outbox.text.size < max_outbox_size + 100
 }
+
+const table_names = ["east", "west"]
+
+const common_lines = [
+  "start", "look", "wait", "wait", "go j", "go s", "go c", "go rim", "go n anyway", "pack j s",
+  "deliver", "store 4 at 3", "buy 1", "buy 2 from p0", "abandon s", "rescue",
+]
+
+// The claims say nothing of a call that panics, or of whom the lobby tells.
+test "however clients come and go, each hears their own table and no other" (seed: u32) {
+  var rng = random.new(seed), lobby = Lobby {}, tx = Tx.for_test()
+  var ids = List.filled_by(8, _ => lobby.connect()), seated = Map<ClientId, Text>()
+  for id in ids { _ = lobby.take_outbox(id) }
+
+  for _ in 0..150 {
+    at = rng.below(ids.size)
+    id = ids[at]
+    wanted = table_names[rng.below(table_names.size)]
+    line = match rng.below(20) {
+      0 => "leave"
+      1 => "quit"
+      2..=7 => "join p{rng.below(8)} {wanted}"
+      else => common_lines[rng.below(common_lines.size)]
+    }
+
+    order = command.parse(line)
+    boards = lobby.boards()
+    var is_refused = false
+    lobby.run(edit tx, id, order) catch _ { is_refused = true }
+    if is_refused { expect lobby.boards() == boards }
+    if order is :leave { expect is_refused == not seated.has(id) }
+    if order is :join(_, _) and not is_refused { expect seated.put(id, wanted) is none }
+    if order is :quit {
+      expect lobby.take_outbox(id).is_last
+      lobby.disconnect(edit tx, id)
+      ids[at] = lobby.connect()
+      _ = lobby.take_outbox(ids[at])
+    }
+
+    for other in ids {
+      is_beside = seated.has(id) and seated.get(other) == seated.get(id)
+      should_hear = not is_refused and if order is :look { other == id } else { is_beside }
+      expect (lobby.take_outbox(other).text != "") == should_hear
+    }
+
+    if order is :leave | :quit { _ = seated.swap_remove(id) }
+    for name in table_names { expect lobby.parties.has(name) == seated.values().has(name) }
+  }
+}
+
+fn Lobby.boards(self) -> List<Text?> { table_names.map(name => @parties.get(name)?.look()) }

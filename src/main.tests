@@ -96,6 +96,72 @@ test "a silent player loses their turn after two minutes" with scenarios {
   })
 }
 
+test "seasons end on time at every table, though nobody says another word" with scenarios {
+  with_server(() => {
+    start_season(["ann", "bob"])
+    for name in ["cat", "dan"] { _ = send(name, "join {name} friday\n") }
+    _ = send("cat", "start\n")
+
+    // Sixty turns take two hours, and a blank line keeps each connection open.
+    var heard: List<Text> = ["", "", "", ""]
+    for _ in 0..3 {
+      wait(41m)
+      for at, name in ["ann", "bob", "cat", "dan"] { heard[at].add(send(name, "\n")) }
+    }
+
+    for text in heard {
+      expect text.count("is out of time") == 60 and text.contains("share the win")
+    }
+  })
+}
+
+test "a player who stays busy without moving still loses their turn" with scenarios {
+  with_server(() => {
+    start_season(["ann", "bob"])
+    for _ in 0..3 {
+      wait(35s)
+      _ = send("ann", "pack\nlook\nstart\ngo bottom\n")
+    }
+
+    expect not receive("bob").contains("your turn")
+    wait(15s)
+    expect receive("bob").starts_with("ann is out of time.\n")
+  })
+}
+
+test "however a player goes, the turn passes on and they can't come back" with scenarios {
+  parting = each("leave\n", "quit\n", "x".repeat(2000))
+  with_server(() => {
+    start_season(["ann", "bob"])
+    _ = send("ann", parting)
+    expect receive("bob").starts_with("ann leaves the table.\n\nDay 1 of 30: your turn, bob.\n")
+    expect send("again", "join ann\n").contains("That table is in the middle of a season.")
+    expect send("bob", "wait\n").contains("Day 2 of 30: your turn, bob.")
+  })
+}
+
+test "rivals who leave as the turn passes don't take it with them" with scenarios {
+  with_server(() => {
+    lines = [("ann", "wait\n"), ("bob", "leave\n"), ("cat", "quit\n")]
+    start_season(["ann", "bob", "cat", "dan"])
+    _ = simulate(only: [], () => tasks.map(lines, ((name, line)) => send(name, line)))
+    expect receive("dan").count("Day 1 of 30: your turn, dan.") == 1
+    _ = send("dan", "wait\n")
+    expect receive("ann").contains("Day 2 of 30: your turn, ann.")
+  })
+}
+
+test "an hour of silence closes a connection, and frees its table" with scenarios {
+  with_server(() => {
+    start_season(["ann"])
+    wait(59m)
+    expect receive("ann") == ""
+    wait(2m)
+    expect receive("ann") == "You've been silent for too long. Goodbye.\n"
+    expect send("bob", "join bob\n").contains("Seated: bob.")
+  })
+}
+
 test "a flood of commands is slowed, and none is lost" with scenarios {
   with_server(() => {
     start_season(["ann", "bob"])
