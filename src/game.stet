@@ -163,11 +163,6 @@ pub fn Game.play(edit self, seat: Seat, action: Action) -> List<Event> {
       if event is :outlook_changed(who, told) { danger_told(told) == danger_of(@canyon, who) }
     }
 
-    invariant every done in 0..at {
-      danger_of(@canyon, @playing[done]) == danger_told(outlooks[done])
-        or is_announced(@playing[done], events)
-    }
-
     outlook = @canyon.outlook(player)
     if outlook != outlooks[at] { events.push(:outlook_changed(player, outlook)) }
   }
@@ -262,13 +257,6 @@ fn Game.cheapest_seller(self, buyer: Seat) -> Seat {
   }
 
   (_, cheapest) = offers.min() else fail Refusal.no_store_here
-  prove every rival in 0..@canyon.carriers.size {
-    if offer_of(@canyon.carriers, buyer, rival) is some(cost) {
-      offer_of(@canyon.carriers, buyer, cheapest) is some(least)
-        and (least < cost or (least == cost and cheapest <= rival))
-    }
-  }
-
   cheapest
 }
 

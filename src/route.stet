@@ -58,7 +58,7 @@ pub spec fn climbs_out_from_anywhere(oats: Int) -> Bool {
 
 // Picks up everything here, and takes a step. The search needs no other move, since oats on the
 // mule are at least as useful as oats left behind. It can ignore the load limit because a full load
-// of oats climbs out from anywhere.
+// of oats climbs out from anywhere, as `fits_the_load` shows.
 fn Position.step(self, to: Place) -> Position? {
   eaten = try step_oats(@place, to)
   gathered = @oats + @feed[Int(@place)]

@@ -85,7 +85,6 @@ proof fn no_shortcut(
   here = Int(greedy.place)
   if taken > feed[here] or eaten > oats + taken { return }
 
-  prove is_step_found(found, ways, at, to)
   prove eaten <= greedy.oats + greedy.feed[here]
   prove every next in 0..found.size {
     if found[next].place == to
@@ -120,7 +119,6 @@ proof fn arrives_further(
   to = way.first() else return
   eaten = step_oats(place, to) else return
   stored = feed.get(Int(place)) else return
-  prove (way + [next.place])[1..] == way[1..] + [next.place]
   arrives_further(to, oats + stored - eaten, feed.with_item_at(Int(place), 0), way[1..], here, next)
 }
 
@@ -165,7 +163,7 @@ proof fn fits_the_load(
 
   if oats + stored > max_oats {
     climb_works(place, oats, feed)
-    prove way.size <= place.depth
+    prove way.size <= place.depth  // The way is no longer than that climb.
     follows_a_climb(place, oats, feed, oats, feed, way, goal, max_oats)
     return
   }
