@@ -52,11 +52,13 @@ pub type Game {
   claim every method except [retire] { @playing == old @playing }
   claim every method except [play, retire] { @turn == old @turn and @day == old @day }
   // Only a move changes anything on the trail.
-  claim every pub method except [play] { @canyon == old @canyon }
+  claim every pub method except [play] {
+    @canyon == old @canyon and @first_mail_day == old @first_mail_day
+  }
 
 pub fn Game.new(names: [Text]) -> Game {
   require not names.is_empty()
-  claim result.day == 1 and result.turn == 0
+  claim result.day == 1 and result.turn == 0 and result.first_mail_day.is_empty()
   claim result.playing.size == names.size and every at, seat in result.playing { seat == at }
   claim result.canyon.carriers == names.map(name => Carrier { name })
 

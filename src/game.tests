@@ -149,7 +149,10 @@ test "in any season, what players are told matches the state of play" (seed: u32
           expect deliveries.add((who, game.canyon.carriers[who].place))
           receipts[who] += pay
         }
-        :traveled(who, _, :rim) => coins[who] += replace(edit receipts[who], 0)
+        :traveled(who, _, :rim) => {
+          expect events.has(:cashed(who, receipts[who])) == (receipts[who] > 0)
+          coins[who] += replace(edit receipts[who], 0)
+        }
         :rescued(who) => {
           coins[who] -= 5
           receipts[who] = 0

@@ -23,6 +23,13 @@ test "a visitor can see the map" with scenarios {
   with_server(() => { expect send("ann", "map\n").contains("juniper   overlook") })
 }
 
+test "a visitor can read the rules and the commands" with scenarios {
+  with_server(() => {
+    expect send("ann", "rules\n").contains("Have the most coins after 30 days.")
+    expect send("ann", "help\n").starts_with("join NAME [TABLE]")
+  })
+}
+
 test "a mistake gets a hint, and only quitting or a huge line hangs up" with scenarios {
   with_server(() => {
     expect receive("ann").starts_with("OATS FOR THE CANYON\n")

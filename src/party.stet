@@ -159,8 +159,10 @@ pub fn Party.act(edit self, client: ClientId, action: Action, now: MonotonicTime
 }
 
 pub fn Party.leave(edit self, client: ClientId, now: MonotonicTime) -> List<Message> {
-  // A player who leaves on their turn passes it on, and anyone else leaves it where it is.
   claim every player in @players { player.client != client }
+  claim every player in old @players { player.client == client or @players.has(player) }
+
+  // A player who leaves on their turn passes it on, and anyone else leaves it where it is.
   claim if (old self).has_turn(client) {
     @has_moved_on(old self, now)
   } else {

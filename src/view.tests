@@ -84,6 +84,22 @@ test "the scores put the richest first, and leave out whoever has gone" {
   expect final_scores(season).ends_with("over.\n  bob: 2 coins\n  ann: -2 coins\nbob wins!\n")
 }
 
+test "the board counts receipts, and the oats in a deep store" {
+  var season = Game(["ann"])
+  play(edit season, "pack j,go j,deliver,go s,go t,go d anyway,store 2 at 1")
+  screen = look(season)
+  expect screen.contains("\nann      dunes     4      0         6  STRANDED")
+  expect screen.ends_with("\nOats: 10 issued = 4 carried + 2 stored + 4 eaten.\n")
+}
+
+test "even the smallest receipt is reported when it's cashed, and its sack is offered no more" {
+  var season = Game(["ann", "bob"])
+  play(edit season, "pack j,go j,pack j o,go j,deliver,wait,wait,deliver,wait,abandon o")
+  expect play(edit season, "go rim").ends_with("bob cashes receipts for 4 coins, and has 4.\n")
+  expect prompt(season, 1)
+    .contains("  Sacks: mine spring fort echo cave terrace narrows dunes bottom\n")
+}
+
 test "the map and the board show what mail pays now" {
   expect map().contains("bottom             pays 60, or 70 if you're first\n")
 
