@@ -13,6 +13,9 @@
 4. Whoever buys from my store pays me my price for every oat.
 5. A deeper delivery always pays more than a shallower one.
 6. Nobody moves on my turn, and nobody can hold up the game by leaving or going silent.
+7. My coins change only by a purchase, by cashing receipts or by a tow, and only I set my prices.
+8. Oats are issued only as I leave the rim, and a step eats just what its path does.
+9. Everyone is told when I become at risk or stranded, and the way home that I'm shown works.
 
 ## Other rules that a player would notice
 - Oats on a rival's mule aren't feed on the trail, so they never count toward a route home.

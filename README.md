@@ -58,25 +58,54 @@ A rival who bought one of those oats while you were at the bottom would leave yo
 
 ## What's proved
 
-These hold for every call that returns:
+These hold for every call that returns.
 
-- Every oat issued is carried, stored or eaten.
-- No mule exceeds its load, counting oats and mail.
+**Oats and mail**
+- Every oat issued is carried, stored or eaten, and no mule exceeds its load, counting oats and mail.
+- Oats are issued only to a mule that leaves the rim, and just fill its load. A step eats just what its path does, and the only other oats eaten are those that newly packed mail leaves no room for.
+- No sack is paid for twice. A deeper delivery always pays more than a shallower one, whoever was first.
+
+**Stores and coins**
+- A store has the price that its owner last named there, and nothing else changes it.
+- Oats leave a store only in a purchase, which moves that price for each oat from the buyer to the owner.
+- The seller is the owner whom the buyer named. Otherwise it's the buyer's own store, or else the cheapest, with the earlier seat winning a tie.
+- Coins change only by a purchase, by cashing receipts at the rim or by a tow, and by just the right amount.
+- The most coins among those still playing wins.
+
+**Getting home**
 - The game finds a carrier stranded exactly when no route home works with the feed in the stores. That covers routes of any length, including those that go downhill first or ferry feed between stores. It ignores prices, the days left and the load limit, so none of those can get anyone called stranded.
-- Oats leave a store only in a purchase, which moves the store's price for each oat from the buyer to the owner, and changes nobody else's coins.
-- A deeper delivery always pays more than a shallower one, whoever was first.
-- A move for a seat that's out of turn is refused, and a refused move changes nothing in the game.
+- Otherwise it finds a shortest way home, which a mule that drops its mail can follow within its load, if nobody else takes the feed.
+- A carrier who is called safe can get home without any store.
+- A move's events name every player who has just become stranded, at risk or safe, and call nobody so wrongly.
+- A step is held back for stranding exactly when it would leave no route home and wasn't insisted on.
 
-The rest is only tested: that a real mule can follow the way home that's shown within its load, the warnings before a stranding, the choice of seller, cashing receipts, the order and timing of turns, the scores, and everything between the socket and the game, such as parsing, seating and wording. Indexes and arithmetic that aren't proved safe are checked at run time, where a failure ends only that connection.
+**Turns**
+- A client's move is accepted exactly when it's their turn and the rules in src/game_rules.stet allow it. It does what they asked and leaves rivals' mules alone, and a refused move changes nothing.
+- A whole move passes the turn to the next carrier who is still playing, and so does leaving on your turn. The season lasts 30 days, unless everyone leaves.
+- The turn is always that of someone at the table. Only passing it on restarts its clock, and a check of the clock skips it exactly when it has kept a rival waiting for two minutes.
+
+### Where the proofs stop
+
+They cover one table, from a parsed move to the game's new state and its list of events. They take the map, the pay and numbers such as the load of 12 from the code, and tests hold those to this page.
+
+The rest is only tested:
+- parsing, so that the price you type is the one that the game is given
+- the wording of news, prompts, the board and the scores, and the names and figures in them
+- warning again when a shortfall changes, and the warning of the season's end
+- joining and starting, who hears what, and giving up a seat when a connection ends
+- that the clocks are checked every second, and the limits on a connection
+- that a real mule's own purchases and steps follow the way home, which the proof works out on a model of one
+
+It isn't proved that a call ends or doesn't panic. Indexes and arithmetic that aren't proved safe are checked at run time, as are that a seat exists and that a client sits down only once. A failure there ends only that connection, or that attempt to skip a turn.
 
 ## The code
 
 | In src/ | Holds |
 |-|-|
 | trail | the map, and what steps eat and mail pays |
-| route, proofs/route | the search for a way home, and why it misses none |
+| route, proofs/route | the search for a way home, and why it misses none and finds a shortest |
 | canyon | mules, stores and coins |
-| game | turns, warnings and the winner |
+| game, game_rules | turns, warnings and the winner, and the rules that they're proved to follow |
 | command, news, view | what players type and read |
 | party, lobby | one table's players, and all tables and outboxes |
 | talk, main | one connection, and the listener |
