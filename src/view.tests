@@ -108,3 +108,16 @@ test "the map and the board show what mail pays now" {
   expect look(season).contains("\njuniper       1     4")
   expect look(season).contains("\noverlook      1     6")
 }
+
+test "the prompt says when the way home has no room for all the mail" {
+  var season = Game(["ann"])
+  play(edit season, "go j,go s,go t,store 8 at 1,go d anyway,rescue,pack b d n e,go j,go s,go t")
+  expect prompt(season, 0).ends_with(
+    "  A way home: spring, juniper, rim.\n"
+      + "  That way needs more room for oats. It works if you abandon 1 sack.\n"
+  )
+
+  play(edit season, "abandon e")
+  expect prompt(season, 0).ends_with("  A way home: spring, juniper, rim.\n")
+  play(edit season, "buy 5,go s,go j,go rim")
+}
