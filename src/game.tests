@@ -178,3 +178,63 @@ test "in any season, what players are told matches the state of play" (seed: u32
 
   expect turns == 30 * names.size
 }
+
+// Walks a mule from the rim to a place, straight down.
+fn descend(edit trail_state: Canyon, seat: Seat, place: Place) {
+  above = place.neighbors().first_where(up => up.depth < place.depth) else return
+  descend(edit trail_state, seat, above)
+  trail_state.travel(seat, place)
+}
+
+// It's ann's turn, somewhere below the rim, and carriers who have since left have stored some feed.
+fn random_plight(edit rng: random.Rng, day: Int) -> Game {
+  var trail_state = Canyon()
+  trail_state.add_carrier("ann")
+  trail_state.pack(ann, rng.sample(Place.all[1..], rng.below(6)))
+  for _ in 0..rng.between(1, 6) {
+    paths = trail_state.carriers[ann].place.neighbors().filter(place => place != :rim)
+    trail_state.travel(ann, paths[rng.below(paths.size)]) catch :too_few_oats(_, _) { break }
+  }
+
+  for at, place in rng.sample(Place.all[1..], rng.below(7)) {
+    trail_state.add_carrier(place.name)
+    descend(edit trail_state, at + 1, place)
+    trail_state.leave_store(at + 1, rng.between(1, max_load - place.depth), 1)
+  }
+
+  Game { canyon: trail_state, day, playing: [ann] }
+}
+
+// Buys one oat for ann, if there's one here and it fits.
+fn Game.buy_an_oat(edit self) -> Bool {
+  _ = @play(ann, :buy(1, none)) catch _ { return false }
+  true
+}
+
+// Ann abandons some sacks, and then walks the way, buying all that fits.
+fn gets_home(start: Game, way: [Place], abandoned: Int) -> Bool {
+  var game = start
+  for address in start.canyon.carriers[ann].sacks[..abandoned] {
+    game.run(ann, [:abandon(address)])
+  }
+
+  for to in way {
+    while game.buy_an_oat() {}
+    game.run(ann, [go(to)]) catch _ { return false }
+  }
+
+  game.canyon.carriers[ann].place == :rim
+}
+
+test "whoever does as the prompt says gets home, with all the mail that way allows" (seed: u32) {
+  var rng = random.new(seed)
+  for _ in 0..20 {
+    game = random_plight(edit rng, 1)
+    (_, some(advice)) = view.prompt(game, ann).cut_text("A way home: ") else continue
+    names = advice.cut('.').0.split_text(", ")
+    way = names.map(name => Place.from_name(name) else panic("not a place"))
+    abandoned = advice.cut_text("abandon ").1?.cut(' ').0.to_int() else 0
+    expect gets_home(game, way, abandoned)
+    expect abandoned == 0 or not gets_home(game, way, abandoned - 1)
+  }
+}
