@@ -74,7 +74,7 @@ These hold for every call that returns.
 
 **Getting home**
 - The game finds a carrier stranded exactly when no route home works with the feed in the stores. That covers routes of any length, including those that go downhill first or ferry feed between stores. It ignores prices, the days left and the load limit, so none of those can get anyone called stranded.
-- Otherwise it finds a shortest way home, which a mule that drops its mail can follow within its load, if nobody else takes the feed.
+- Otherwise it finds a shortest way home, and the fewest sacks that have to go for the mule to follow that way within its load, if nobody else takes the feed.
 - A carrier who is called safe can get home without any store.
 - A move's events name every player who has just become stranded, at risk or safe, and call nobody so wrongly.
 - A step is held back for stranding exactly when it would leave no route home and wasn't insisted on.

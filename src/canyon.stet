@@ -349,11 +349,41 @@ pub fn Canyon.way_home(self, seat: Seat) -> List<Place>? {
   claim (result is none) == @is_stranded(seat)
   claim if result is some(way) { @is_shortest_way(seat, way) }
 
+  route.way_home(@position(seat))
+}
+
+fn Canyon.position(self, seat: Seat) -> route.Position {
+  require seat < @carriers.size
+  claim result.place == @carriers[seat].place and result.oats == @carriers[seat].oats
+  claim result.feed == @feed()
+
   var feed = no_feed
   for at in 0..place_count { feed[at] = @carriers.sum(owner => owner.stores[at].oats) }
-  prove feed == @feed()
   carrier = @carriers[seat]
-  route.way_home(route.Position { place: carrier.place, oats: carrier.oats, feed })
+  route.Position { place: carrier.place, oats: carrier.oats, feed }
+}
+
+// The mule can follow this way home once it has dropped that many sacks.
+spec fn Canyon.has_room_for_way(self, seat: Seat, way: [Place], dropped: Int) -> Bool {
+  mule = @carriers.get(seat) else return false
+  max_oats = max_load - sack_weight * (mule.sacks.size - dropped)
+  route.leads_home(mule.place, mule.oats, @feed(), way, max_oats)
+}
+
+// Returns the fewest sacks that have to go, for the feed on a way from `way_home` to fit.
+pub fn Canyon.sacks_to_abandon(self, seat: Seat, way: [Place]) -> Int {
+  require seat < @carriers.size
+  claim 0 <= result <= @carriers[seat].sacks.size
+  claim if @is_shortest_way(seat, way) { @has_room_for_way(seat, way, result) }
+  claim every fewer in 0..result { not @has_room_for_way(seat, way, fewer) }
+
+  carrier = @carriers[seat]
+  start = @position(seat)
+  for dropped in 0..carrier.sacks.size {
+    if route.can_follow(start, way, carrier.max_oats() + sack_weight * dropped) { return dropped }
+  }
+
+  carrier.sacks.size
 }
 
 pub fn Canyon.outlook(self, seat: Seat) -> Outlook {

@@ -136,3 +136,25 @@ pub fn way_home(start: Position) -> List<Place>? {
 
   none
 }
+
+// Whether a mule that can hold only `max_oats` gets home along this way.
+pub fn can_follow(start: Position, way: [Place], max_oats: Int) -> Bool {
+  claim result == leads_home(start.place, start.oats, start.feed, way, max_oats)
+
+  var place = start.place, oats: Int = start.oats, feed = start.feed.map(stored => Int(stored))
+  for at, to in way {
+    invariant feed.size == place_count
+    invariant leads_home(place, oats, feed, way[at..], max_oats)
+      == leads_home(start.place, start.oats, start.feed, way, max_oats)
+
+    eaten = step_oats(place, to) else return false
+    taken = min(feed[Int(place)], max_oats - oats)
+    if place == :rim or oats + taken < eaten { return false }
+
+    feed[Int(place)] -= taken
+    oats += taken - eaten
+    place = to
+  }
+
+  place == :rim
+}

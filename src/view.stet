@@ -119,6 +119,11 @@ fn warnings(season: Game, seat: Seat) -> Text {
   if season.canyon.outlook(seat) is :at_risk(short, stores) {
     text.add("  WARNING: you're {oats(short)} short, and counting on feed at {places(stores)}.\n")
     text.add("  A way home: {places(way)}.\n")
+    sacks = season.canyon.sacks_to_abandon(seat, way)
+    if sacks > 0 {
+      text.add("  That way needs more room for oats. ")
+      text.add("It works if you abandon {sacks.with_noun("sack", "sacks")}.\n")
+    }
   }
 
   turns_left = season_days - season.day + 1
