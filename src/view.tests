@@ -121,3 +121,15 @@ test "the prompt says when the way home has no room for all the mail" {
   expect prompt(season, 0).ends_with("  A way home: spring, juniper, rim.\n")
   play(edit season, "buy 5,go s,go j,go rim")
 }
+
+test "a carrier one step from the rim is warned of a step that leaves no time to get back" {
+  var season = Game(["ann"])
+  play(edit season, "go j,go m,go e,store 8 at 1,go n anyway,rescue")
+  while season.day < 25 { play(edit season, "wait") }
+  play(edit season, "pack j o m f,go j,deliver")
+  expect prompt(season, 0)
+    .ends_with("  WARNING: 4 turns may be too few to get home if you go to mine.\n")
+
+  play(edit season, "go m")
+  expect prompt(season, 0).contains("you have 3 turns left, and the way home takes 4.")
+}
