@@ -238,3 +238,37 @@ test "whoever does as the prompt says gets home, with all the mail that way allo
     expect abandoned == 0 or not gets_home(game, way, abandoned - 1)
   }
 }
+
+// Whether ann can buy some oats, or none, take this step, and have a way home but no time for it.
+fn can_end_up_late(start: Game, to: Place) -> Bool {
+  var game = start
+  for address in start.canyon.carriers[ann].sacks { game.run(ann, [:abandon(address)]) }
+  loop {
+    var after = copy game
+    _ = after.play(ann, go(to)) catch _ {}
+    if after.canyon.carriers[ann].place == to
+        and after.canyon.way_home(ann) is some(way)
+        and way.size > season_days - start.day {
+      return true
+    }
+
+    if not game.buy_an_oat() { return false }
+  }
+}
+
+test "nobody's own step leaves them too late to get home without a warning first" (seed: u32) {
+  var rng = random.new(seed)
+  for _ in 0..20 {
+    game = random_plight(edit rng, rng.between(22, season_days))
+    way = game.canyon.way_home(ann) else continue
+    prompt = view.prompt(game, ann)
+    spare_turns = season_days - game.day + 1 - way.size
+    expect prompt.contains("left, and the way home takes {way.size}.") == (spare_turns < 2)
+    if spare_turns < 2 { continue }
+
+    warned_of = prompt.cut_text("if you go to ").1 else ""
+    for to in game.canyon.carriers[ann].place.neighbors() {
+      expect warned_of.contains(to.name) == can_end_up_late(game, to)
+    }
+  }
+}
