@@ -20,6 +20,7 @@
 ## Other rules that a player would notice
 - Oats on a rival's mule aren't feed on the trail, so they never count toward a route home.
 - The way home that's shown is a shortest one, and not the cheapest. If its feed won't fit beside the mail, the prompt says how many sacks have to go.
+- Below the rim, the prompt warns of the season's end once there's at most one turn to spare. Before that, it names each step that could leave no time to get home. Such a step isn't held back.
 - A carrier has one store at each place. Adding to it sets the price of all of it, and there are no stores at the rim.
 - A purchase is from one store, and is refused whole if the store has too few oats or they don't fit. Between equal prices, the earlier seat sells.
 - `pack` replaces the sacks on the mule, and the mule eats any leftover oats that no longer fit.

@@ -352,6 +352,25 @@ pub fn Canyon.way_home(self, seat: Seat) -> List<Place>? {
   route.way_home(@position(seat))
 }
 
+// The most steps that the way home could take after a step from below the rim to `to`, whatever the
+// carrier buys first. Returns none if no such step leaves a way home.
+pub fn Canyon.most_steps_home_after(self, seat: Seat, to: Place) -> Int? {
+  require seat < @carriers.size
+
+  start = @position(seat)
+  eaten = try trail.step_oats(start.place, to)
+  here = Int(start.place)
+
+  // Buying more never makes the way longer, so the smallest purchase that works is the worst.
+  for bought in max(eaten - start.oats, 0)..=min(start.feed[here], max_load - start.oats) {
+    var next = route.Position { place: to, oats: start.oats + bought - eaten, feed: start.feed }
+    next.feed[here] -= bought
+    if route.way_home(next) is some(way) { return way.size }
+  }
+
+  none
+}
+
 fn Canyon.position(self, seat: Seat) -> route.Position {
   require seat < @carriers.size
   claim result.place == @carriers[seat].place and result.oats == @carriers[seat].oats

@@ -126,13 +126,25 @@ fn warnings(season: Game, seat: Seat) -> Text {
     }
   }
 
+  if way.is_empty() { text } else { text + time_warning(season, seat, way.size) }
+}
+
+fn time_warning(season: Game, seat: Seat, steps_home: Int) -> Text {
   turns_left = season_days - season.day + 1
-  if not way.is_empty() and turns_left <= way.size + 1 {
-    text.add("  WARNING: you have {turns_left.with_noun("turn", "turns")} left, ")
-    text.add("and the way home takes {way.size}.\n")
+  turns = turns_left.with_noun("turn", "turns")
+  if turns_left <= steps_home + 1 {
+    return "  WARNING: you have {turns} left, and the way home takes {steps_home}.\n"
   }
 
-  text
+  // One step can add several to the way home, if the mule then has to go down for feed.
+  too_far = season.canyon.carriers[seat].place.neighbors().filter(to => {
+    season.canyon.most_steps_home_after(seat, to) is some(steps) and steps >= turns_left
+  })
+
+  if too_far.is_empty() { return "" }
+
+  names = too_far.map(place => place.name).join(" or ")
+  "  WARNING: {turns} may be too few to get home if you go to {names}.\n"
 }
 
 fn stores_at(season: Game, place: Place) -> Text {
