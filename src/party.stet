@@ -135,6 +135,12 @@ pub fn Party.act(edit self, client: ClientId, action: Action, now: MonotonicTime
   claim before Game.play(_, _, played) { played == action }
   claim if succeeds { Game.play.calls.size == 1 }
 
+  // It's played on this table's season, and the table keeps what it did.
+  claim before Game.play(given, _, _) { old @season is some(was) and identical(given, was) }
+  claim every Game.play(played, _, _) returned _ {
+    if @season is some(kept) { identical(kept, played) }
+  }
+
   // Neither a refusal nor a free action buys any time.
   claim if fails { identical(self, old self) }
   claim if succeeds {
@@ -161,6 +167,9 @@ pub fn Party.act(edit self, client: ClientId, action: Action, now: MonotonicTime
 pub fn Party.leave(edit self, client: ClientId, now: MonotonicTime) -> List<Message> {
   claim every player in @players { player.client != client }
   claim every player in old @players { player.client == client or @players.has(player) }
+
+  // Every mule, store and coin stays where it is.
+  claim if @season is some(kept) { old @season is some(was) and kept.canyon == was.canyon }
 
   // A player who leaves on their turn passes it on, and anyone else leaves it where it is.
   claim if (old self).has_turn(client) {
