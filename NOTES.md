@@ -2,9 +2,13 @@
 
 ## Open questions about the spec
 - **Can a lack of money strand a carrier?** The spec speaks only of feed, and lets anyone buy. So a buyer may go into debt, the owner is paid in full at once, and prices play no part in who is stranded.
-- **Can a lack of time?** No, for the same reason. A route home counts even if the season would end first, and there is a separate warning for that.
+- **Should a debt that's never paid count toward a win?** Today it does. One person with two connections can store 9 oats at 10, buy them with the second and leave, and so has 90 coins on day 3, when the bottom pays 70. Limiting credit would stop that, but then money could strand a carrier.
+- **Can a lack of time strand a carrier?** No, since the spec speaks only of feed. A route home counts even if the season would end first, and there is a separate warning for that. But a rival's purchase can lengthen the way so much that this warning comes too late, and the ranger still won't come.
+- **Should the way home that's shown spare the mail?** Today it's the first shortest one that's found. It may need a sack abandoned when another way, even one as short, doesn't.
 - **What becomes of a stranded carrier?** The spec doesn't say. They stay in the game, and may wait for someone to leave feed, or pay the ranger for a tow.
 - **How does a game end?** The spec doesn't say. It lasts a fixed number of days, and the most coins wins.
+- **Should a lost connection forfeit the season?** Today it does, even for a leader who has made their last move. The alternative is to keep them in the scores, or let them return.
+- **How much may strangers get in the way?** Anyone who names a table may sit at it and start it. One player can hold the default table for as long as they like, and a silent one costs their rivals two minutes a day for up to an hour. The pace is for each connection, so many together can flood a table between seasons by joining and leaving. The alternatives are passwords, unseating after a few skipped turns, and a pace for each address.
 
 ## Rules that must always hold
 1. Every oat issued is on a mule, in a store or eaten.
@@ -26,7 +30,7 @@
 - `pack` replaces the sacks on the mule, and the mule eats any leftover oats that no longer fit.
 - A rescued carrier keeps their oats and sacks.
 - A refused command doesn't use the turn, and free actions don't extend its time.
-- Carriers with equal coins share the win. In the table's next season, the first player goes last.
+- Carriers with equal coins share the win. In the table's next season, the first of those who are still seated goes last.
 - Whoever leaves or loses their connection can't return to that season or win it. Their stores stay on sale, and still pay them.
 - Nobody can join a table during its season. Anyone seated can start one.
 - Names of players and tables are up to 16 letters or digits, and case is ignored everywhere.

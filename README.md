@@ -27,7 +27,7 @@ Connect with any line-by-line client, such as `nc 127.0.0.1 9000`. Type `join NA
 - A mule carries 12. Each sack that you `pack` weighs 2, and the rest is filled with free oats as you leave the rim. A step down eats 1, and a step up eats 2.
 - You have one sack for each place. Delivering it earns a receipt, which becomes coins at the rim. Everyone who delivers on the day of a place's first mail counts as first.
 - You can `buy` from any store where you stand, even on credit, and your own oats cost nothing. Like `pack` and `abandon`, it doesn't use your turn.
-- Everyone is warned when a carrier is counting on a store to get home. A step that would strand you is held back until you add `anyway`.
+- Everyone is warned when a carrier is counting on a store to get home. A step that would strand you is held back until you add `anyway`. One that may leave no time to get home is only warned of.
 - If you're stranded, `wait` for someone to leave feed, or call for a `rescue`, which costs 5 coins and your receipts.
 
 To try it alone, paste these lines. They stock the spring, and then use that feed to earn 70 coins at the bottom.
@@ -91,10 +91,10 @@ They cover one table, from a parsed move to the game's new state and its list of
 The rest is only tested:
 - parsing, so that the price you type is the one that the game is given
 - the wording of news, prompts, the board and the scores, and the names and figures in them
-- warning again when a shortfall changes, and the warning of the season's end
+- warning again when a shortfall changes, and the warnings of the season's end
 - joining and starting, who hears what, and giving up a seat when a connection ends
 - that the clocks are checked every second, and the limits on a connection
-- that a real mule's own purchases and steps follow the way home, which the proof works out on a model of one
+- that a real mule's own purchases and steps follow the way home, with that many sacks gone, which the proof works out on a model of one
 
 It isn't proved that a call ends or doesn't panic. Indexes and arithmetic that aren't proved safe are checked at run time, as are that a seat exists and that a client sits down only once. A failure there ends only that connection, or that attempt to skip a turn.
 
