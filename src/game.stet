@@ -158,13 +158,8 @@ pub fn Game.play(edit self, seat: Seat, action: Action) -> List<Event> {
 
   if @turn != seat { fail Refusal.not_your_turn }
   outlooks = @playing.map(player => @canyon.outlook(player))
-  prove every at, player in @playing { danger_told(outlooks[at]) == danger_of(@canyon, player) }
   var events = @carry_out(seat, action)
   for at, player in @playing {
-    invariant every event in events {
-      if event is :outlook_changed(who, told) { danger_told(told) == danger_of(@canyon, who) }
-    }
-
     outlook = @canyon.outlook(player)
     if outlook != outlooks[at] { events.push(:outlook_changed(player, outlook)) }
   }

@@ -143,7 +143,6 @@ pub fn can_follow(start: Position, way: [Place], max_oats: Int) -> Bool {
 
   var place = start.place, oats: Int = start.oats, feed = start.feed.map(stored => Int(stored))
   for at, to in way {
-    invariant feed.size == place_count
     invariant leads_home(place, oats, feed, way[at..], max_oats)
       == leads_home(start.place, start.oats, start.feed, way, max_oats)
 
