@@ -1,14 +1,9 @@
 # Notes
 
 ## Open questions about the spec
-- **Can a lack of money strand a carrier?** The spec speaks only of feed, and lets anyone buy. So a buyer may go into debt, the owner is paid in full at once, and prices play no part in who is stranded.
-- **Should a debt that's never paid count toward a win?** Today it does. One person with two connections can store 9 oats at 10, buy them with the second and leave, and so has 90 coins on day 3, when the bottom pays 70. Limiting credit would stop that, but then money could strand a carrier.
-- **Can a lack of time strand a carrier?** No, since the spec speaks only of feed. A route home counts even if the season would end first, and there is a separate warning for that. But a rival's purchase can lengthen the way so much that this warning comes too late, and the ranger still won't come.
 - **Should the way home that's shown spare the mail?** Today it's the first shortest one that's found. It may need a sack abandoned when another way, even one as short, doesn't.
-- **What becomes of a stranded carrier?** The spec doesn't say. They stay in the game, and may wait for someone to leave feed, or pay the ranger for a tow.
-- **How does a game end?** The spec doesn't say. It lasts a fixed number of days, and the most coins wins.
 - **Should a lost connection forfeit the season?** Today it does, even for a leader who has made their last move. The alternative is to keep them in the scores, or let them return.
-- **How much may strangers get in the way?** Anyone who names a table may sit at it and start it. One player can hold the default table for as long as they like, and a silent one costs their rivals two minutes a day for up to an hour. The pace is for each connection, so many together can flood a table between seasons by joining and leaving. The alternatives are passwords, unseating after a few skipped turns, and a pace for each address.
+- **Should an away player keep their seat past an hour of silence?** Being away costs nobody their seat, but the limit on a silent connection still applies. So after an hour with no line at all they've left, and stay in the scores.
 
 ## Rules that must always hold
 1. Every oat issued is on a mule, in a store or eaten.
@@ -20,8 +15,17 @@
 7. My coins change only by a purchase, by cashing receipts or by a tow, and only I set my prices.
 8. Oats are issued only as I leave the rim, and a step eats just what its path does.
 9. Everyone is told when I become at risk or stranded, and the way home that I'm shown works.
+10. I'm skipped early only while I'm away and someone else at the table isn't.
 
 ## Other rules that a player would notice
+- A buyer may go into debt. The owner is paid in full at once, and keeps the payment even if the debt is never made good.
+- Neither money nor time strands anyone. A route home counts whatever its feed costs, and even if the season would end first.
+- A stranded carrier may wait or pay for a tow. The ranger doesn't come for someone who is only late, even if a rival's purchase made them so.
+- A season lasts 30 days, and the most coins wins.
+- There are no accounts or passwords. Anyone who names a table may sit at it, and one person may take several seats.
+- A player is away once two of their turns have run out of time with no line from them in between. Any line that isn't blank starts that count afresh, even one that's refused, and restarts no turn's clock.
+- An away player's turn is skipped within two seconds, as a `wait`, while someone at the table isn't away. If everyone is away, turns last two minutes. Someone alone is never skipped.
+- A player who is away when a season ends stays so until they type something, or the next season begins. That starts everyone's count afresh.
 - Oats on a rival's mule aren't feed on the trail, so they never count toward a route home.
 - The way home that's shown is a shortest one, and not the cheapest. If its feed won't fit beside the mail, the prompt says how many sacks have to go.
 - Below the rim, the prompt warns of the season's end once there's at most one turn to spare. Before that, it names each step that could leave no time to get home. Such a step isn't held back.

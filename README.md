@@ -7,7 +7,9 @@ Rival mail carriers lead mules down a canyon, and each mule eats from the same l
     stet build
     tmp/main --listen 127.0.0.1:9000
 
-Connect with any line-by-line client, such as `nc 127.0.0.1 9000`. Type `join NAME`, or `join NAME TABLE` for a table of your own, and `start` once everyone is seated. `help` lists the commands. There are no accounts, and games are kept only in memory.
+Connect with any line-by-line client, such as `nc 127.0.0.1 9000`. Type `join NAME`, or `join NAME TABLE` for a table of your own, and `start` once everyone is seated. `help` lists the commands. Games are kept only in memory.
+
+There are no accounts or passwords. One person with two seats can hand themselves coins, and anyone who knows a table's name can sit at it or pester it. So friends should choose a table name of their own.
 
 ## Playing
 
