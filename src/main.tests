@@ -91,6 +91,61 @@ test "a dropped connection passes the turn on, and its store still pays" with sc
   })
 }
 
+// Waits out that many days for a player who is alone at their table, and returns what they hear.
+fn wait_days(name: Str, days: Int) -> Text { send(name, "wait\n".repeat(days)) }
+
+const ann_earns_six = ["pack j\ngo j\n", "deliver\n", "go rim\n"]
+
+test "a leader whose connection drops after their last move still wins" with scenarios {
+  with_server(() => {
+    start_season(["ann", "bob"])
+    for day in 1..=30 {
+      _ = send("ann", ann_earns_six.get(day - 1) else "wait\n")
+      if day < 30 { _ = send("bob", "wait\n") }
+    }
+
+    close("ann")
+    expect receive("bob").ends_with("ann leaves the table.\n")
+    expect send("bob", "wait\n")
+      .contains("over.\n  ann (left): 6 coins\n  bob: 0 coins\nann wins!\n")
+  })
+}
+
+test "a leader who leaves early still wins" with scenarios {
+  parting = each("leave\n", "quit\n")
+  with_server(() => {
+    start_season(["ann", "bob"])
+    for line in ann_earns_six {
+      _ = send("ann", line)
+      _ = send("bob", "wait\n")
+    }
+
+    _ = send("ann", parting)
+    expect wait_days("bob", 27)
+      .contains("over.\n  ann (left): 6 coins\n  bob: 0 coins\nann wins!\n")
+  })
+}
+
+test "a sale counts for an owner who has left" with scenarios {
+  with_server(() => {
+    start_season(["ann", "bob"])
+    for name in ["ann", "bob"] { _ = send(name, "go j\n") }
+    _ = send("ann", "store 9 at 10\nleave\n")
+    _ = send("bob", "buy 1\n")
+    expect wait_days("bob", 29)
+      .contains("over.\n  ann (left): 10 coins\n  bob: -10 coins\nann wins!\n")
+  })
+}
+
+test "a player who has left can share the win" with scenarios {
+  with_server(() => {
+    start_season(["ann", "bob"])
+    _ = send("ann", "leave\n")
+    expect wait_days("bob", 30)
+      .contains("over.\n  ann (left): 0 coins\n  bob: 0 coins\nann and bob share the win!\n")
+  })
+}
+
 test "a silent player loses their turn after two minutes" with scenarios {
   with_server(() => {
     start_season(["ann", "bob"])
