@@ -288,11 +288,11 @@ fn next_turn(playing: [Seat], day: Int, seat: Seat) -> (Int, Seat?) {
 
 // Those with the most coins. Receipts count only once they've reached the rim.
 pub fn Game.leaders(self) -> List<Seat> {
+  // The winners have the most coins of everyone who began the season.
   claim every seat: Seat {
     result.has(seat)
-      == (@playing.has(seat) and not any rival in @playing {
-        @canyon.carriers[rival].coins > @canyon.carriers[seat].coins
-      })
+      == (seat < @canyon.carriers.size
+        and not any rival in @canyon.carriers { rival.coins > @canyon.carriers[seat].coins })
   }
 
   carriers = @canyon.carriers

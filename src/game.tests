@@ -179,6 +179,32 @@ test "in any season, what players are told matches the state of play" (seed: u32
   expect turns == 30 * names.size
 }
 
+test "in any season, the scores rank everyone who began it, whoever has left" (seed: u32) {
+  var rng = random.new(seed)
+  names = List.filled_by(rng.between(1, 6), seat => "p{seat}")
+  var game = Game(names), gone = Set<Seat>()
+  while game.turn is some(seat) {
+    if rng.chance(0.005) {
+      leaver = rng.below(names.size)
+      game.retire(leaver)
+      gone.add(leaver)
+    } else {
+      _ = game.play(seat, random_action(edit rng, game.canyon.carriers[seat])) catch _ {}
+    }
+  }
+
+  carriers = game.canyon.carriers
+  ranked = List.filled_by(names.size, seat => (-carriers[seat].coins, seat)).sorted()
+  lines = view.final_scores(game).lines()[2..].map(line => copy line)
+  expect lines.size == names.size + 1
+  for at, (_, seat) in ranked {
+    label = if gone.has(seat) { "p{seat} (left)" } else { "p{seat}" }
+    expect lines[at].starts_with("  {label}: {carriers[seat].coins} coin")
+    expect lines[at].ends_with("never reached the rim)") == (carriers[seat].receipts > 0)
+    expect lines[names.size].contains("p{seat}") == (ranked[at].0 == ranked[0].0)
+  }
+}
+
 // Walks a mule from the rim to a place, straight down.
 fn descend(edit trail_state: Canyon, seat: Seat, place: Place) {
   above = place.neighbors().first_where(up => up.depth < place.depth) else return
