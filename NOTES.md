@@ -2,7 +2,6 @@
 
 ## Open questions about the spec
 - **Should the way home that's shown spare the mail?** Today it's the first shortest one that's found. It may need a sack abandoned when another way, even one as short, doesn't.
-- **Should a lost connection forfeit the season?** Today it does, even for a leader who has made their last move. The alternative is to keep them in the scores, or let them return.
 - **Should an away player keep their seat past an hour of silence?** Being away costs nobody their seat, but the limit on a silent connection still applies. So after an hour with no line at all they've left, and stay in the scores.
 
 ## Rules that must always hold
@@ -16,6 +15,7 @@
 8. Oats are issued only as I leave the rim, and a step eats just what its path does.
 9. Everyone is told when I become at risk or stranded, and the way home that I'm shown works.
 10. I'm skipped early only while I'm away and someone else at the table isn't.
+11. The winner has the most coins of everyone who began the season.
 
 ## Other rules that a player would notice
 - A buyer may go into debt. The owner is paid in full at once, and keeps the payment even if the debt is never made good.
@@ -34,8 +34,8 @@
 - `pack` replaces the sacks on the mule, and the mule eats any leftover oats that no longer fit.
 - A rescued carrier keeps their oats and sacks.
 - A refused command doesn't use the turn, and free actions don't extend its time.
-- Carriers with equal coins share the win. In the table's next season, the first of those who are still seated goes last.
-- Whoever leaves or loses their connection can't return to that season or win it. Their stores stay on sale, and still pay them.
+- The scores run from most coins to fewest, with the earlier seat first in a tie. Carriers with equal coins share the win. In the table's next season, the first of those who are still seated goes last.
+- Whoever leaves or loses their connection gets no more turns, and can't return to that season. Their stores stay on sale and still pay them, and they stay in its scores, marked `(left)`.
 - Nobody can join a table during its season. Anyone seated can start one.
 - Names of players and tables are up to 16 letters or digits, and case is ignored everywhere.
 - A connection is closed after an hour of silence, a line over 1,024 bytes, or 64 KB of backed-up output. After a burst of 100 lines, it's slowed to 20 a second.

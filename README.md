@@ -30,6 +30,7 @@ There are no accounts or passwords. One person with two seats can hand themselve
 - You have one sack for each place. Delivering it earns a receipt, which becomes coins at the rim. Everyone who delivers on the day of a place's first mail counts as first.
 - You can `buy` from any store where you stand, even on credit, and your own oats cost nothing. Like `pack` and `abandon`, it doesn't use your turn.
 - Everyone is warned when a carrier is counting on a store to get home. A step that would strand you is held back until you add `anyway`. One that may leave no time to get home is only warned of.
+- If you leave or lose your connection, you can't return to that season. But your stores still pay you, and you can still win.
 - If you're stranded, `wait` for someone to leave feed, or call for a `rescue`, which costs 5 coins and your receipts.
 
 To try it alone, paste these lines. They stock the spring, and then use that feed to earn 70 coins at the bottom.
@@ -72,7 +73,7 @@ These hold for every call that returns.
 - Oats leave a store only in a purchase, which moves that price for each oat from the buyer to the owner.
 - The seller is the owner whom the buyer named. Otherwise it's the buyer's own store, or else the cheapest, with the earlier seat winning a tie.
 - Coins change only by a purchase, by cashing receipts at the rim or by a tow, and by just the right amount.
-- The most coins among those still playing wins.
+- The winners are just those with the most coins of everyone who began the season, whether or not they've left.
 
 **Getting home**
 - The game finds a carrier stranded exactly when no route home works with the feed in the stores. That covers routes of any length, including those that go downhill first or ferry feed between stores. It ignores prices, the days left and the load limit, so none of those can get anyone called stranded.

@@ -264,7 +264,7 @@ spec fn offer_of(carriers: [Carrier], buyer: Seat, owner: Int) -> Int? {
   if store.oats == 0 { none } else if owner == buyer { 0 } else { store.price }
 }
 
-// The carrier takes no more turns and can't win. Their mule and their stores stay where they are.
+// The carrier takes no more turns, but can still win. Their mule and stores stay where they are.
 pub fn Game.retire(edit self, seat: Seat) {
   claim every player: Seat {
     @playing.has(player) == (player != seat and (old @playing).has(player))
@@ -296,5 +296,8 @@ pub fn Game.leaders(self) -> List<Seat> {
   }
 
   carriers = @canyon.carriers
-  @playing.filter(seat => @playing.all(rival => carriers[rival].coins <= carriers[seat].coins))
+  @seats().filter(seat => carriers.all(rival => rival.coins <= carriers[seat].coins))
 }
+
+// Everyone who began the season, in the order of play.
+pub fn Game.seats(self) -> List<Seat> { List.filled_by(@canyon.carriers.size, seat => seat) }

@@ -44,7 +44,7 @@ test "everyone who delivers on a place's first day gets the bonus" {
   game.run(cat, [go(:rim)])
   expect game.leaders() == [bob, cat]
   game.retire(bob)
-  expect game.leaders() == [cat]
+  expect game.leaders() == [bob, cat]
 }
 
 test "a step that would strand a carrier has to be insisted on" {

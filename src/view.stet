@@ -207,9 +207,10 @@ fn place_table(season: Game) -> Text {
 pub fn final_scores(season: Game) -> Text {
   carriers = season.canyon.carriers
   var text = "\nSnow closes the trail, and the season is over.\n"
-  for seat in season.playing.sorted_by(player => -carriers[player].coins) {
+  for seat in season.seats().sorted_by(player => -carriers[player].coins) {
     carrier = carriers[seat]
-    text.add("  {carrier.name}: {coins(carrier.coins)}")
+    note = if season.playing.has(seat) { "" } else { " (left)" }
+    text.add("  {carrier.name}{note}: {coins(carrier.coins)}")
     if carrier.receipts > 0 {
       text.add(" (receipts for {carrier.receipts} never reached the rim)")
     }

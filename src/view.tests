@@ -72,12 +72,13 @@ test "the prompt shows every store here, with its owner's price" {
   expect prompt(season, 1).ends_with("  Stores here: 4 of ann's at 3, 2 of bob's at 9.\n")
 }
 
-test "the scores put the richest first, and leave out whoever has gone" {
+test "the scores put the richest first, and mark whoever has gone" {
   var season = Game(["ann", "bob", "cat"])
   play(edit season, "go j,go j,go j,wait,store 1 at 2,store 1 at 9,buy 1,wait,buy 1,wait")
   season.retire(2)
   expect look(season).contains("\ncat      juniper    10      9         0  retired")
-  expect final_scores(season).ends_with("over.\n  ann: -2 coins\n  bob: -7 coins\nann wins!\n")
+  expect final_scores(season)
+    .ends_with("over.\n  cat (left): 9 coins\n  ann: -2 coins\n  bob: -7 coins\ncat wins!\n")
 
   season = Game(["ann", "bob"])
   play(edit season, "go j,go j,wait,store 1 at 2,buy 1")
