@@ -123,6 +123,37 @@ test "the prompt says when the way home has no room for all the mail" {
   play(edit season, "buy 5,go s,go j,go rim")
 }
 
+test "of two ways home that are as short, the prompt shows the one that spares the mail" {
+  var season = Game(["ann"])
+  play(edit season, "go o,store 2 at 1,go s,store 4 at 1,go j,go rim,pack m f e c t,go j,go s")
+  expect prompt(season, 0).starts_with("\nDay 9 of 30")
+  expect prompt(season, 0).ends_with(
+    "  WARNING: you're 4 oats short, and counting on feed at overlook, spring.\n"
+      + "  A way home: overlook, rim.\n"
+  )
+
+  play(edit season, "buy 2,go o,buy 2,go rim")
+  expect season.canyon.carriers[0].place == :rim and season.canyon.carriers[0].sacks.size == 5
+}
+
+test "a sack still has to go if every shortest way needs the room" {
+  var season = Game(["ann"])
+  play(edit season, "go o,go s,store 4 at 1,go j,go rim,pack m f e c t,go j,go s")
+  expect prompt(season, 0).starts_with("\nDay 8 of 30")
+  expect prompt(season, 0).ends_with("It works if you abandon 1 sack.\n")
+}
+
+test "no sack has to go if leaving some feed for the way back makes room" {
+  var season = Game(["ann"])
+  play(edit season, "go j,go m,store 1 at 1,go e,store 7 at 1,go n anyway,rescue")
+  play(edit season, "pack c t d b,go j,go m,store 2 at 1")
+  expect prompt(season, 0).contains("  A way home: echo, mine, juniper, rim.\n")
+  expect not prompt(season, 0).contains("abandon")
+
+  play(edit season, "buy 1,go e,buy 4,go m,buy 2,go j,go rim")
+  expect season.canyon.carriers[0].place == :rim and season.canyon.carriers[0].sacks.size == 4
+}
+
 test "a carrier one step from the rim is warned of a step that leaves no time to get back" {
   var season = Game(["ann"])
   play(edit season, "go j,go m,go e,store 8 at 1,go n anyway,rescue")
