@@ -222,6 +222,10 @@ fn random_plight(edit rng: random.Rng, day: Int) -> Game {
     trail_state.travel(ann, paths[rng.below(paths.size)]) catch :too_few_oats(_, _) { break }
   }
 
+  // Feed where she stands can be bought now, or on the way back from a store further on.
+  stored = rng.between(0, trail_state.carriers[ann].oats)
+  if stored > 0 and rng.chance(0.5) { trail_state.leave_store(ann, stored, 1) }
+
   for at, place in rng.sample(Place.all[1..], rng.below(7)) {
     trail_state.add_carrier(place.name)
     descend(edit trail_state, at + 1, place)
@@ -252,16 +256,55 @@ fn gets_home(start: Game, way: [Place], abandoned: Int) -> Bool {
   game.canyon.carriers[ann].place == :rim
 }
 
+// The way home that ann's prompt shows, if any, and how many sacks it tells her to abandon.
+fn read_advice(game: Game) -> (List<Place>, Int)? {
+  prompt = view.prompt(game, ann)
+  advice = try prompt.cut_text("A way home: ").1
+  names = advice.cut('.').0.split_text(", ")
+  way = names.map(name => Place.from_name(name) else panic("not a place"))
+  (way, advice.cut_text("abandon ").1?.cut(' ').0.to_int() else 0)
+}
+
 test "whoever does as the prompt says gets home, with all the mail that way allows" (seed: u32) {
   var rng = random.new(seed)
   for _ in 0..20 {
     game = random_plight(edit rng, 1)
-    (_, some(advice)) = view.prompt(game, ann).cut_text("A way home: ") else continue
-    names = advice.cut('.').0.split_text(", ")
-    way = names.map(name => Place.from_name(name) else panic("not a place"))
-    abandoned = advice.cut_text("abandon ").1?.cut(' ').0.to_int() else 0
+    (way, abandoned) = read_advice(game) else continue
     expect gets_home(game, way, abandoned)
     expect abandoned == 0 or not gets_home(game, way, abandoned - 1)
+  }
+}
+
+// Tries every series of purchases and steps that ann could make.
+fn can_get_home(start: Canyon, steps: Int) -> Bool {
+  place = start.carriers[ann].place
+  if place == :rim { return true }
+  if steps < place.depth { return false }
+
+  for to in place.neighbors() {
+    var after = copy start
+    after.travel(ann, to) catch _ { continue }
+    if can_get_home(after, steps - 1) { return true }
+  }
+
+  owner = start.carriers.find_where(seller => seller.store_at(place).oats > 0) else return false
+  var after = copy start
+  _ = after.buy(ann, owner, 1) catch _ { return false }
+  can_get_home(after, steps)
+}
+
+test "no way home is shorter than the one shown, or as short and spares a sack" (seed: u32) {
+  var rng = random.new(seed)
+  for _ in 0..50 {
+    game = random_plight(edit rng, 1)
+    (way, abandoned) = read_advice(game) else continue
+    var trail_state = copy game.canyon
+    for dropped, address in game.canyon.carriers[ann].sacks {
+      expect can_get_home(trail_state, way.size) == (dropped >= abandoned)
+      trail_state.unload_sack(ann, address)
+    }
+
+    expect not can_get_home(trail_state, way.size - 1)
   }
 }
 
