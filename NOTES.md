@@ -1,7 +1,6 @@
 # Notes
 
 ## Open questions about the spec
-- **Should the way home that's shown spare the mail?** Today it's the first shortest one that's found. It may need a sack abandoned when another way, even one as short, doesn't.
 - **Should an away player keep their seat past an hour of silence?** Being away costs nobody their seat, but the limit on a silent connection still applies. So after an hour with no line at all they've left, and stay in the scores.
 
 ## Rules that must always hold
@@ -16,6 +15,7 @@
 9. Everyone is told when I become at risk or stranded, and the way home that I'm shown works.
 10. I'm skipped early only while I'm away and someone else at the table isn't.
 11. The winner has the most coins of everyone who began the season.
+12. I'm never told to abandon more sacks than some way home that's just as short needs.
 
 ## Other rules that a player would notice
 - A buyer may go into debt. The owner is paid in full at once, and keeps the payment even if the debt is never made good.
@@ -27,7 +27,8 @@
 - An away player's turn is skipped within two seconds, as a `wait`, while someone at the table isn't away. If everyone is away, turns last two minutes. Someone alone is never skipped.
 - A player who is away when a season ends stays so until they type something, or the next season begins. That starts everyone's count afresh.
 - Oats on a rival's mule aren't feed on the trail, so they never count toward a route home.
-- The way home that's shown is a shortest one, and not the cheapest. If its feed won't fit beside the mail, the prompt says how many sacks have to go.
+- Of the shortest ways home, the one that's shown needs the fewest sacks abandoned, and the prompt says how many. It needn't be the cheapest, and the warnings name its stores. A longer way is never shown, even to spare a sack, and a turn spent delivering or storing makes a way longer.
+- If buying all that fits would spoil that way, because some has to be left for passing again, the prompt says how much to buy.
 - Below the rim, the prompt warns of the season's end once there's at most one turn to spare. Before that, it names each step that could leave no time to get home. Such a step isn't held back.
 - A carrier has one store at each place. Adding to it sets the price of all of it, and there are no stores at the rim.
 - A purchase is from one store, and is refused whole if the store has too few oats or they don't fit. Between equal prices, the earlier seat sells.

@@ -77,7 +77,8 @@ These hold for every call that returns.
 
 **Getting home**
 - The game finds a carrier stranded exactly when no route home works with the feed in the stores. That covers routes of any length, including those that go downhill first or ferry feed between stores. It ignores prices, the days left and the load limit, so none of those can get anyone called stranded.
-- Otherwise it finds a shortest way home, and the fewest sacks that have to go for the mule to follow that way within its load, if nobody else takes the feed.
+- Otherwise it finds a shortest way home, which the mule can follow within its load once a given number of sacks have gone, if nobody else takes the feed. No way that's just as short works with fewer gone, whatever is bought along it.
+- A warning names just the places with feed on that way.
 - A carrier who is called safe can get home without any store.
 - A move's events name every player who has just become stranded, at risk or safe, and call nobody so wrongly.
 - A step is held back for stranding exactly when it would leave no route home and wasn't insisted on.
@@ -97,7 +98,8 @@ The rest is only tested:
 - warning again when a shortfall changes, and the warnings of the season's end
 - joining and starting, who hears what, and giving up a seat when a connection ends
 - that the clocks are checked every second, and the limits on a connection
-- that a real mule's own purchases and steps follow the way home, with that many sacks gone, which the proof works out on a model of one
+- that the prompt says how much to buy, when buying all that fits would spoil the way home
+- that a real mule's own purchases and steps follow the way home with that many sacks gone, and no way as short with fewer, which the proof works out on a model of one
 
 It isn't proved that a call ends or doesn't panic. Indexes and arithmetic that aren't proved safe are checked at run time, as are that a seat exists and that a client sits down only once. A failure there ends only that connection, or that attempt to skip a turn.
 
@@ -106,7 +108,7 @@ It isn't proved that a call ends or doesn't panic. Indexes and arithmetic that a
 | In src/ | Holds |
 |-|-|
 | trail | the map, and what steps eat and mail pays |
-| route, proofs/route | the search for a way home, and why it misses none and finds a shortest |
+| route, proofs/route | the searches for a way home and for one that fits the load, and why they miss none |
 | canyon | mules, stores and coins |
 | game, game_rules | turns, warnings and the winner, and the rules that they're proved to follow |
 | command, news, view | what players type and read |

@@ -1,5 +1,5 @@
 // Everything on the trail, and the only code that can move an oat or a coin. Turns are game's job.
-import ./route
+import ./route { Leg }
 import ./trail { Place, place_count }
 
 pub const max_load = 12
@@ -41,6 +41,9 @@ pub type Outlook =
   | safe  // The mule carries enough oats to climb out.
   | at_risk(oats_short: Int, stores: List<Place>)
   | stranded
+
+// The way home that a carrier is shown.
+pub data Plan { legs: List<Leg>, sacks_to_abandon: Int }
 
 pub type Canyon {
   pub readonly carriers: List<Carrier>,
@@ -343,7 +346,7 @@ pub spec fn Canyon.is_shortest_way(self, seat: Seat, way: [Place]) -> Bool {
     and route.takes_at_least(carrier.place, carrier.oats, @feed(), way.size)
 }
 
-// Returns the places on a shortest way home. Following it may mean abandoning mail to make room.
+// Returns the places on a shortest way home. It takes no account of the mail, unlike `plan_home`.
 pub fn Canyon.way_home(self, seat: Seat) -> List<Place>? {
   require seat < @carriers.size
   claim (result is none) == @is_stranded(seat)
@@ -382,28 +385,56 @@ fn Canyon.position(self, seat: Seat) -> route.Position {
   route.Position { place: carrier.place, oats: carrier.oats, feed }
 }
 
-// The mule can follow this way home once it has dropped that many sacks.
-spec fn Canyon.has_room_for_way(self, seat: Seat, way: [Place], dropped: Int) -> Bool {
+// The mule gets home by these purchases and steps, once it has dropped that many sacks.
+spec fn Canyon.walks_home(self, seat: Seat, legs: [Leg], dropped: Int) -> Bool {
   mule = @carriers.get(seat) else return false
   max_oats = max_load - sack_weight * (mule.sacks.size - dropped)
-  route.leads_home(mule.place, mule.oats, @feed(), way, max_oats)
+  route.walks_home(mule.place, mule.oats, @feed(), legs, max_oats)
 }
 
-// Returns the fewest sacks that have to go, for the feed on a way from `way_home` to fit.
-pub fn Canyon.sacks_to_abandon(self, seat: Seat, way: [Place]) -> Int {
+// Of all the shortest ways home, returns one that needs the fewest sacks abandoned.
+pub fn Canyon.plan_home(self, seat: Seat) -> Plan? {
   require seat < @carriers.size
-  claim 0 <= result <= @carriers[seat].sacks.size
-  claim if @is_shortest_way(seat, way) { @has_room_for_way(seat, way, result) }
-  claim every fewer in 0..result { not @has_room_for_way(seat, way, fewer) }
+  spec mule = @carriers[seat]
+  claim (result is none) == @is_stranded(seat)
 
-  carrier = @carriers[seat]
-  start = @position(seat)
-  for dropped in 0..carrier.sacks.size {
-    if route.can_follow(start, way, carrier.max_oats() + sack_weight * dropped) { return dropped }
+  // The plan works, and no route home is shorter.
+  claim if result is some(plan) {
+    0 <= plan.sacks_to_abandon <= mule.sacks.size
+      and @walks_home(seat, plan.legs, plan.sacks_to_abandon)
+      and route.takes_at_least(mule.place, mule.oats, @feed(), plan.legs.size)
   }
 
-  carrier.sacks.size
+  // Nobody is told to abandon more sacks than some way that's just as short needs.
+  claim if result is some(plan) {
+    every fewer in 0..plan.sacks_to_abandon {
+      every other: [Leg] {
+        if @walks_home(seat, other, fewer) { other.size > plan.legs.size }
+      }
+    }
+  }
+
+  shortest = try @way_home(seat)
+  carrier = @carriers[seat]
+  start = @position(seat)
+  for dropped in 0..carrier.sacks.size + 1 {
+    invariant every fewer in 0..dropped {
+      every other: [Leg] {
+        if @walks_home(seat, other, fewer) { other.size > shortest.size }
+      }
+    }
+
+    max_oats = carrier.max_oats() + sack_weight * dropped
+    legs = route.legs_home(start, max_oats, shortest.size) else continue
+    return Plan { legs, sacks_to_abandon: dropped }
+  }
+
+  proof route.has_legs(mule.place, mule.oats, @feed(), shortest, max_load)
+  prove false  // So this is never reached.
+  panic("a mule with no mail can follow a shortest way")
 }
+
+pub fn Plan.places(self) -> List<Place> { @legs.map(leg => leg.to) }
 
 pub fn Canyon.outlook(self, seat: Seat) -> Outlook {
   require seat < @carriers.size
@@ -414,10 +445,12 @@ pub fn Canyon.outlook(self, seat: Seat) -> Outlook {
   // Whoever is called safe gets home even if rivals buy every oat on the trail.
   claim if result is :safe { not route.is_stranded(mule.place, mule.oats, no_feed) }
 
-  // A warning gives the shortfall, and names the places that have feed on the way home.
-  claim if result is :at_risk(short, named) and @way_home(seat) returns some(shown) {
+  // A warning gives the shortfall, and names the places that have feed on the way that's shown.
+  claim if result is :at_risk(short, named) and @plan_home(seat) returns some(shown) {
     short == trail.climb_oats * mule.place.depth - mule.oats and every place: Place {
-      named.has(place) == ((place == mule.place or shown.has(place)) and @feed()[Int(place)] > 0)
+      named.has(place)
+        == ((place == mule.place or any leg in shown.legs { leg.to == place })
+          and @feed()[Int(place)] > 0)
     }
   }
 
@@ -428,11 +461,12 @@ pub fn Canyon.outlook(self, seat: Seat) -> Outlook {
     route.climb_works(mule.place, mule.oats, no_feed)
   }
 
-  way = @way_home(seat) else return :stranded
   carrier = @carriers[seat]
   oats_short = carrier.place.oats_to_rim() - carrier.oats
   if oats_short <= 0 { return :safe }
 
+  plan = @plan_home(seat) else return :stranded
+  way = plan.places()
   stores =
     Place.all.filter(place => (place == carrier.place or way.has(place)) and @has_feed(place))
   :at_risk(oats_short, stores)

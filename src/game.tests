@@ -241,7 +241,7 @@ fn Game.buy_an_oat(edit self) -> Bool {
   true
 }
 
-// Ann abandons some sacks, and then walks the way, buying all that fits.
+// Ann abandons some sacks, and then walks the way, buying all that fits unless a prompt says less.
 fn gets_home(start: Game, way: [Place], abandoned: Int) -> Bool {
   var game = start
   for address in start.canyon.carriers[ann].sacks[..abandoned] {
@@ -249,7 +249,11 @@ fn gets_home(start: Game, way: [Place], abandoned: Int) -> Bool {
   }
 
   for to in way {
-    while game.buy_an_oat() {}
+    prompt = view.prompt(game, ann).replace("Buy nothing", "Buy just 0")
+    for _ in 0..(prompt.cut_text("Buy just ").1?.cut(' ').0.to_int() else max_load) {
+      if not game.buy_an_oat() { break }
+    }
+
     game.run(ann, [go(to)]) catch _ { return false }
   }
 

@@ -52,24 +52,41 @@ pub spec fn leads_home(place: Place, oats: Int, feed: [Int], way: [Place], max_o
     and leads_home(to, oats + taken - eaten, left, way[1..], max_oats)
 }
 
+// The carrier buys that many oats where they stand, and then steps to `to`.
+pub data Leg { bought: Size, to: Place }
+
+// A mule that can hold `max_oats` takes just these legs, and the last one ends at the rim. Unlike a
+// route, they leave no feed behind, since storing it would take a turn of its own.
+pub spec fn walks_home(place: Place, oats: Int, feed: [Int], legs: [Leg], max_oats: Int) -> Bool {
+  leg = legs.first() else return place == :rim
+  eaten = step_oats(place, leg.to) else return false
+  stored = feed.get(Int(place)) else return false
+  left = feed.with_item_at(Int(place), stored - leg.bought)
+  place != :rim
+    and leg.bought <= stored
+    and eaten <= oats + leg.bought <= max_oats
+    and walks_home(leg.to, oats + leg.bought - eaten, left, legs[1..], max_oats)
+}
+
 pub spec fn climbs_out_from_anywhere(oats: Int) -> Bool {
   every place: Place { climb_oats * place.depth <= oats }
 }
 
-// Picks up everything here, and takes a step. The search needs no other move, since oats on the
-// mule are at least as useful as oats left behind. It can ignore the load limit because a full load
-// of oats climbs out from anywhere, as `fits_the_load` shows.
-fn Position.step(self, to: Place) -> Position? {
+// Picks up some of the feed here, and takes a step.
+fn Position.step(self, taken: Size, to: Place) -> Position? {
   eaten = try step_oats(@place, to)
-  gathered = @oats + @feed[Int(@place)]
+  gathered = @oats + taken
   if gathered < eaten { return none }
 
   var feed = @feed
-  feed[Int(@place)] = 0
+  feed[Int(@place)] -= taken
   Position { place: to, oats: gathered - eaten, feed }
 }
 
 // Returns the places on a shortest way home, ending at the rim, or none if the mule is stranded.
+// The search always picks up everything, since oats on the mule are at least as useful as oats left
+// behind. It can ignore the load limit because a full load of oats climbs out from anywhere, as
+// `fits_the_load` shows.
 pub fn way_home(start: Position) -> List<Place>? {
   claim (result is none) == is_stranded(start.place, start.oats, start.feed)
   claim if result is some(way) {
@@ -118,7 +135,7 @@ pub fn way_home(start: Position) -> List<Place>? {
         if Int(tried) < index { is_step_found(found, ways, done, tried) }
       }
 
-      next = here.step(to) else continue
+      next = here.step(here.feed[Int(here.place)], to) else continue
       proof stays_stuck(here, next)
       proof arrives_further(start.place, start.oats, start.feed, ways[done], here, next)
       if seen.add(next) {
@@ -137,23 +154,52 @@ pub fn way_home(start: Position) -> List<Place>? {
   none
 }
 
-// Whether a mule that can hold only `max_oats` gets home along this way.
-pub fn can_follow(start: Position, way: [Place], max_oats: Int) -> Bool {
-  claim result == leads_home(start.place, start.oats, start.feed, way, max_oats)
-
-  var place = start.place, oats: Int = start.oats, feed = start.feed.map(stored => Int(stored))
-  for at, to in way {
-    invariant leads_home(place, oats, feed, way[at..], max_oats)
-      == leads_home(start.place, start.oats, start.feed, way, max_oats)
-
-    eaten = step_oats(place, to) else return false
-    taken = min(feed[Int(place)], max_oats - oats)
-    if place == :rim or oats + taken < eaten { return false }
-
-    feed[Int(place)] -= taken
-    oats += taken - eaten
-    place = to
+// Returns a way home of at most `max_steps` legs for a mule that can hold only `max_oats`, if there
+// is one. It buys as much as it can, as early as it can.
+// allow(deep-input): it goes one level deeper for each step of a shortest way home.
+pub fn legs_home(start: Position, max_oats: Int, max_steps: Int) -> List<Leg>? {
+  decreases max_steps
+  claim if result is some(legs) {
+    legs.size <= max_steps and walks_home(start.place, start.oats, start.feed, legs, max_oats)
   }
 
-  place == :rim
+  claim every legs: [Leg] {
+    if result is none and walks_home(start.place, start.oats, start.feed, legs, max_oats) {
+      legs.size > max_steps
+    }
+  }
+
+  prove every legs: [Leg] {
+    if walks_home(start.place, start.oats, start.feed, legs, max_oats) {
+      legs.size >= start.place.depth
+    }
+  } by {
+    climbs_one_level_a_leg(start.place, start.oats, start.feed, legs, max_oats)
+  }
+
+  if max_steps < start.place.depth { return none }
+  if start.place == :rim { return [] }
+
+  // Buying all that fits isn't always best. Feed that's left here can be bought on the way back,
+  // which leaves more room at the stores in between.
+  for bought in reverse 0..min(start.feed[Int(start.place)], max_oats - start.oats) + 1 {
+    invariant every legs: [Leg] {
+      if is_in_time(start, legs, max_oats, max_steps) { legs[0].bought < bought }
+    }
+
+    for index, to in Place.all {
+      invariant every legs: [Leg] {
+        if is_in_time(start, legs, max_oats, max_steps) {
+          legs[0].bought < bought or (legs[0].bought == bought and Int(legs[0].to) >= index)
+        }
+      }
+
+      next = start.step(bought, to) else continue
+      if legs_home(next, max_oats, max_steps - 1) is some(rest) {
+        return [Leg { bought, to }] + rest
+      }
+    }
+  }
+
+  none
 }

@@ -1,6 +1,6 @@
 // The screens that players are shown. Every line ends with a newline.
 import unicode
-import ./canyon { Seat, max_load, max_price, rescue_fee, sack_weight }
+import ./canyon { Plan, Seat, max_load, max_price, rescue_fee, sack_weight }
 import ./game { Game, season_days }
 import ./news { coins, mail, oats, places }
 import ./trail { Place, climb_oats, descent_oats }
@@ -112,21 +112,37 @@ pub fn prompt(season: Game, seat: Seat) -> Text {
 }
 
 fn warnings(season: Game, seat: Seat) -> Text {
-  way = season.canyon.way_home(seat)
+  plan = season.canyon.plan_home(seat)
     else return "  You're STRANDED. Type \"wait\" and hope for feed, or \"rescue\".\n"
 
   var text = ""
   if season.canyon.outlook(seat) is :at_risk(short, stores) {
     text.add("  WARNING: you're {oats(short)} short, and counting on feed at {places(stores)}.\n")
-    text.add("  A way home: {places(way)}.\n")
-    sacks = season.canyon.sacks_to_abandon(seat, way)
-    if sacks > 0 {
-      text.add("  That way needs more room for oats. ")
-      text.add("It works if you abandon {sacks.with_noun("sack", "sacks")}.\n")
-    }
+    text.add(directions(season, seat, plan))
   }
 
-  if way.is_empty() { text } else { text + time_warning(season, seat, way.size) }
+  if plan.legs.is_empty() { text } else { text + time_warning(season, seat, plan.legs.size) }
+}
+
+// For a carrier below the rim.
+fn directions(season: Game, seat: Seat, plan: Plan) -> Text {
+  var text = "  A way home: {places(plan.places())}.\n"
+  sacks = plan.sacks_to_abandon
+  if sacks > 0 {
+    text.add("  That way needs more room for oats. ")
+    text.add("It works if you abandon {sacks.with_noun("sack", "sacks")}.\n")
+  }
+
+  // A plan buys all that fits, unless that would spoil it.
+  carrier = season.canyon.carriers[seat]
+  for_sale = season.canyon.carriers.sum(owner => owner.store_at(carrier.place).oats)
+  bought = plan.legs[0].bought
+  if bought < min(for_sale, carrier.room() + sack_weight * sacks) {
+    amount = if bought == 0 { "nothing" } else { "just {oats(bought)}" }
+    text.add("  Buy {amount} here for now. You'll need the rest when you pass again.\n")
+  }
+
+  text
 }
 
 fn time_warning(season: Game, seat: Seat, steps_home: Int) -> Text {

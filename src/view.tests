@@ -147,10 +147,15 @@ test "no sack has to go if leaving some feed for the way back makes room" {
   var season = Game(["ann"])
   play(edit season, "go j,go m,store 1 at 1,go e,store 7 at 1,go n anyway,rescue")
   play(edit season, "pack c t d b,go j,go m,store 2 at 1")
-  expect prompt(season, 0).contains("  A way home: echo, mine, juniper, rim.\n")
+  expect prompt(season, 0).ends_with(
+    "  A way home: echo, mine, juniper, rim.\n"
+      + "  Buy just 1 oat here for now. You'll need the rest when you pass again.\n"
+  )
   expect not prompt(season, 0).contains("abandon")
 
-  play(edit season, "buy 1,go e,buy 4,go m,buy 2,go j,go rim")
+  play(edit season, "buy 1")
+  expect prompt(season, 0).contains("  Buy nothing here for now.")
+  play(edit season, "go e,buy 4,go m,buy 2,go j,go rim")
   expect season.canyon.carriers[0].place == :rim and season.canyon.carriers[0].sacks.size == 4
 }
 

@@ -246,3 +246,43 @@ proof fn follows_a_climb(
     max_oats,
   )
 }
+
+spec fn is_in_time(start: Position, legs: [Leg], max_oats: Int, max_steps: Int) -> Bool {
+  0 < legs.size <= max_steps and walks_home(start.place, start.oats, start.feed, legs, max_oats)
+}
+
+proof fn climbs_one_level_a_leg(place: Place, oats: Int, feed: [Int], legs: [Leg], max_oats: Int) {
+  require walks_home(place, oats, feed, legs, max_oats)
+  claim legs.size >= place.depth
+
+  leg = legs.first() else return
+  eaten = step_oats(place, leg.to) else return
+  stored = feed.get(Int(place)) else return
+  left = feed.with_item_at(Int(place), stored - leg.bought)
+  climbs_one_level_a_leg(leg.to, oats + leg.bought - eaten, left, legs[1..], max_oats)
+}
+
+// Buying as much as fits at each place is one way to choose the legs.
+pub proof fn has_legs(place: Place, oats: Int, feed: [Int], way: [Place], max_oats: Size) {
+  require leads_home(place, oats, feed, way, max_oats), 0 <= oats <= max_oats
+  require every stored in feed { stored >= 0 }
+  claim any legs: [Leg] {
+    legs.size == way.size and walks_home(place, oats, feed, legs, max_oats)
+  }
+
+  to = way.first() else {
+    prove walks_home(place, oats, feed, [], max_oats)
+    return
+  }
+
+  eaten = step_oats(place, to) else return
+  stored = feed.get(Int(place)) else return
+  bought = min(stored, max_oats - oats)
+  left = feed.with_item_at(Int(place), stored - bought)
+  has_legs(to, oats + bought - eaten, left, way[1..], max_oats)
+  prove every rest: [Leg] {
+    if walks_home(to, oats + bought - eaten, left, rest, max_oats) {
+      walks_home(place, oats, feed, [Leg { bought, to }] + rest, max_oats)
+    }
+  }
+}
