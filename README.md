@@ -26,6 +26,8 @@ There are no accounts or passwords. One person with two seats can hand themselve
           5          bottom             pays 60, or 70 if you're first
 
 - The most coins after 30 days wins. Each day you may `go` one step, `deliver`, `store` oats at a price of 1 to 10, or `wait`. With rivals at the table, a turn is skipped after two minutes.
+- If two of your turns run out with no line from you in between, you're *away*. While someone at the table isn't, your turns are skipped within two seconds, as a `wait`. If everyone is away, turns last two minutes, and someone alone is never skipped.
+- Type anything but a blank line to be back, though that restarts no turn's clock. While away you keep your seat, mule, stores and score, but an hour of silence still closes your connection. A season begins with nobody away.
 - A mule carries 12. Each sack that you `pack` weighs 2, and the rest is filled with free oats as you leave the rim. A step down eats 1, and a step up eats 2.
 - You have one sack for each place. Delivering it earns a receipt, which becomes coins at the rim. Everyone who delivers on the day of a place's first mail counts as first.
 - You can `buy` from any store where you stand, even on credit, and your own oats cost nothing. Like `pack` and `abandon`, it doesn't use your turn.
@@ -86,7 +88,7 @@ These hold for every call that returns.
 **Turns**
 - A client's move is accepted exactly when it's their turn and the rules in src/game_rules.stet allow it. It does what they asked and leaves rivals' mules alone, and a refused move changes nothing.
 - A whole move passes the turn to the next carrier who is still playing, and so does leaving on your turn. The season lasts 30 days, unless everyone leaves.
-- The turn is always that of someone at the table. Only passing it on restarts its clock, and a check of the clock skips it exactly when it has kept a rival waiting for two minutes.
+- The turn is always that of someone at the table. Only passing it on restarts its clock, and a check of the clock skips it exactly when it has kept a rival waiting for two minutes, or its player is away and someone else at the table isn't.
 
 ### Where the proofs stop
 

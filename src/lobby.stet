@@ -57,6 +57,11 @@ fn Lobby.post(edit self, edit tx: Tx, messages: [Message]) {
   for message in messages { @tell(edit tx, message.to, message.text) }
 }
 
+pub fn Lobby.hear_from(edit self, edit tx: Tx, id: ClientId) {
+  table_name = @clients.at(id).table_name else return
+  @post(edit tx, @parties.at_to_edit(table_name).hear_from(id))
+}
+
 pub fn Lobby.run(edit self, edit tx: Tx, id: ClientId, order: Command) {
   match order {
     :join(name, table_name) => @join(edit tx, id, name, table_name)

@@ -6,6 +6,7 @@ import ./view
 
 const max_players = 6
 const turn_limit = 2m
+const missed_turns_when_away = 2
 
 pub type ClientId = Int
 
@@ -14,7 +15,14 @@ pub data Message { to: ClientId, text: Text }
 // A command that fails with this has changed nothing.
 pub data Refused { text: Text }
 
-data Player { client: ClientId, name: Text, seat: Seat = 0 }  // Seats are dealt by `start`.
+data Player {
+  client: ClientId,
+  name: Text,
+  seat: Seat = 0,          // dealt by `start`
+  missed_turns: Size = 0,  // those that have run out of time this season, since their last line
+}
+
+fn Player.is_away(self) -> Bool { @missed_turns >= missed_turns_when_away }
 
 pub type Party {
   players: List<Player> = [],
@@ -73,7 +81,7 @@ pub fn Party.new() -> Party {
 
 pub fn Party.is_empty(self) -> Bool { @players.is_empty() }
 
-fn Party.player(self, client: ClientId) -> Player {
+fn Party.player(self, client: ClientId) -> edit Player {
   @players.first_where(player => player.client == client) else panic("the client is at this table")
 }
 
@@ -111,7 +119,11 @@ pub fn Party.start(edit self, now: MonotonicTime) -> List<Message> {
   claim if succeeds { @turn_began == now } else { identical(self, old self) }
 
   if @season is not none { fail Refused { text: "The season has already begun.\n" } }
-  for seat in 0..@players.size { @players[seat].seat = seat }
+  for seat in 0..@players.size {
+    @players[seat].seat = seat
+    @players[seat].missed_turns = 0
+  }
+
   names = @players.map(player => player.name)
   @season = Game(names)
 
@@ -189,16 +201,41 @@ pub fn Party.leave(edit self, client: ClientId, now: MonotonicTime) -> List<Mess
   messages
 }
 
+// The client has sent a line, whatever becomes of it.
+pub fn Party.hear_from(edit self, client: ClientId) -> List<Message> {
+  edit player = @player(client)
+  was_away = player.is_away()
+  player.missed_turns = 0
+  if was_away { @tell_all("{player.name} is back.\n") } else { [] }
+}
+
 // A player who is alone keeps nobody waiting.
 fn Party.is_timed(self) -> Bool { @season is not none and @players.size > 1 }
 
-pub fn Party.is_overdue(self, now: MonotonicTime) -> Bool {
+fn Party.is_out_of_time(self, now: MonotonicTime) -> Bool {
   @is_timed() and now - @turn_began >= turn_limit
 }
 
+// It's the turn of a player who is away, and someone who isn't is waiting.
+fn Party.is_held_up(self) -> Bool {
+  @players.any(player => player.is_away() and @season?.turn == player.seat)
+    and @players.any(player => not player.is_away())
+}
+
+pub fn Party.is_overdue(self, now: MonotonicTime) -> Bool { @is_out_of_time(now) or @is_held_up() }
+
 pub fn Party.skip_turn_if_overdue(edit self, now: MonotonicTime) -> List<Message> {
-  // A turn is skipped exactly when it has kept a rival waiting for two minutes.
-  claim if old @season is not none and old @players.size > 1 and now - old @turn_began >= 2m {
+  // A turn is skipped exactly when it has kept a rival waiting for two minutes, or else its player
+  // is away and someone else at the table isn't.
+  spec has_run_out =
+    old @season is not none and old @players.size > 1 and now - old @turn_began >= 2m
+  spec may_skip_early = any mover in old @players {
+    (old self).has_turn(mover.client)
+      and mover.missed_turns >= 2
+      and any other in old @players { other.client != mover.client and other.missed_turns < 2 }
+  }
+
+  claim if has_run_out or may_skip_early {
     @has_moved_on(old self, now)
   } else {
     identical(self, old self)
@@ -209,8 +246,19 @@ pub fn Party.skip_turn_if_overdue(edit self, now: MonotonicTime) -> List<Message
 
   if not @is_overdue(now) { return [] }
   late = @player_to_move() else panic("a season is cleared as soon as it's over")
-  notice = @tell_all("{late.name} is out of time.\n")
+  notice = if @is_out_of_time(now) { @miss_turn(late.client) } else { [] }
   notice + (@act(late.client, :wait, now) catch _ { panic("the player to move can always wait") })
+}
+
+fn Party.miss_turn(edit self, client: ClientId) -> List<Message> {
+  edit late = @player(client)
+  late.missed_turns += 1
+  var notice = "{late.name} is out of time.\n"
+  if late.missed_turns == missed_turns_when_away {
+    notice.add("{late.name} is away, and is skipped until they type something.\n")
+  }
+
+  @tell_all(notice)
 }
 
 fn Party.player_to_move(self) -> Player? {

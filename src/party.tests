@@ -67,6 +67,48 @@ test "free actions don't buy time, and a player alone has no clock" {
   expect party.skip_turn_if_overdue(noon + 1h).is_empty()
 }
 
+// Six turns have run out, so everyone is away, and it's ann's turn on day 3.
+fn all_away() -> Party {
+  var party = started()
+  for turn in 1..=6 { _ = party.skip_turn_if_overdue(noon + 2m * turn) }
+  party
+}
+
+const day_3 = noon + 12m
+
+test "coming back restarts no clock" {
+  var party = all_away()
+  expect heard_by(cat, party.hear_from(ann)) == "ann is back.\n"
+  expect party.hear_from(ann).is_empty()
+  expect not party.is_overdue(day_3 + 119s) and party.is_overdue(day_3 + 120s)
+}
+
+test "away players are skipped early only while someone who isn't stays at the table" {
+  var party = all_away()
+  _ = party.hear_from(cat)
+  expect heard_by(cat, party.skip_turn_if_overdue(day_3)) == "ann waits.\nIt's bob's turn.\n"
+  expect party.is_overdue(day_3)
+
+  _ = party.leave(cat, day_3)
+  expect not party.is_overdue(day_3 + 119s) and party.is_overdue(day_3 + 120s)
+  _ = party.leave(ann, day_3)
+  expect not party.is_overdue(day_3 + 1h)
+}
+
+test "an away player can win, and the next season begins with no turns missed" {
+  var party = started(), messages = List<Message>()
+  for turn in 1..=90 { messages = party.skip_turn_if_overdue(noon + 2m * turn) }
+  expect heard_by(ann, messages).contains("  cat: 0 coins\nann and bob and cat share the win!\n")
+  expect heard_by(ann, party.hear_from(cat)) == "cat is back.\n"
+
+  later = noon + 4h
+  expect not party.is_overdue(later)
+  _ = party.start(later)
+  expect not party.is_overdue(later + 119s) and party.hear_from(ann).is_empty()
+  expect heard_by(ann, party.skip_turn_if_overdue(later + 2m))
+    == "bob is out of time.\nbob waits.\nIt's cat's turn.\n"
+}
+
 // Plays a season for ann and bob. Each line of the script that begins with a name and ">" is typed
 // by that player. The lines after it are the news that both get, or else the typist's refusal.
 fn check_script(script: Str) {

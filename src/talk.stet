@@ -54,6 +54,9 @@ pub fn handle_connection(edit connection: listener.Connection) {
 
 // People type these lines, so a bad one gets a hint and doesn't cost them their seat.
 fn handle_line(id: ClientId, line: [u8]) {
+  // This is a change of its own, since a refusal undoes the change that it's in.
+  shared_state.change(Shared, (state, tx) => state.hear_from(edit tx, id))
+
   {
     order = command.parse(line)
     shared_state.change(Shared, (state, tx) => state.run(edit tx, id, order))

@@ -58,6 +58,10 @@ pub fn rules() -> Text {
             but anyone passing may buy them first, even on credit, and pays you.
     DANGER  With no route home you're stranded. Wait for someone to leave feed,
             or lose your receipts and {coins(rescue_fee)} for a tow from the ranger.
+    AWAY    With rivals at the table, a turn lasts two minutes. If two of yours run
+            out with no line from you in between, you're away. Your turns are then
+            skipped at once, as a wait, unless everyone else is away too. You
+            keep your seat, mule, stores and score. Type anything to be back.
 
     """
 }
