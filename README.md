@@ -88,7 +88,8 @@ These hold for every call that returns.
 **Turns**
 - A client's move is accepted exactly when it's their turn and the rules in src/game_rules.stet allow it. It does what they asked and leaves rivals' mules alone, and a refused move changes nothing.
 - A whole move passes the turn to the next carrier who is still playing, and so does leaving on your turn. The season lasts 30 days, unless everyone leaves.
-- The turn is always that of someone at the table. Only passing it on restarts its clock, and a check of the clock skips it exactly when it has kept a rival waiting for two minutes, or its player is away and someone else at the table isn't.
+- The turn is always that of someone at the table. Only passing it on restarts its clock, and a check of the clock skips it exactly when it has kept a rival waiting for two minutes, or its player is away and someone else at the table isn't. A skip is a `wait`, and unseats nobody.
+- A player is away exactly when two of their turns have run out since the table last heard from them, or the season began. Hearing from them changes nothing else.
 
 ### Where the proofs stop
 
@@ -99,6 +100,7 @@ The rest is only tested:
 - the wording of news, prompts, the board and the scores, and the names and figures in them
 - warning again when a shortfall changes, and the warnings of the season's end
 - joining and starting, who hears what, and giving up a seat when a connection ends
+- that the table hears of every line that isn't blank, and is told who is away or back
 - that the clocks are checked every second, and the limits on a connection
 - that the prompt says how much to buy, when buying all that fits would spoil the way home
 - that a real mule's own purchases and steps follow the way home with that many sacks gone, and no way as short with fewer, which the proof works out on a model of one

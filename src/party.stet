@@ -46,6 +46,17 @@ pub type Party {
   claim every pub method {
     if not (old self).is_stalled() { not @is_stalled() }
   }
+  // Only the clock counts a turn as missed, and only a line or a new season clears the count.
+  claim every pub method except [skip_turn_if_overdue, hear_from, start] {
+    every player in @players {
+      player.missed_turns == (old self).missed_turns_of(player.client)
+    }
+  }
+
+// A newcomer has missed none.
+spec fn Party.missed_turns_of(self, client: ClientId) -> Int {
+  @players.first_where(player => player.client == client)?.missed_turns else 0
+}
 
 spec fn Party.is_stalled(self) -> Bool { @season is some(season) and season.turn is none }
 
@@ -117,6 +128,11 @@ pub fn Party.join(edit self, client: ClientId, name: Str) -> List<Message> {
 pub fn Party.start(edit self, now: MonotonicTime) -> List<Message> {
   claim succeeds == (old @season is none)
   claim if succeeds { @turn_began == now } else { identical(self, old self) }
+
+  // A season begins with nobody away.
+  claim if succeeds {
+    every player in @players { player.missed_turns == 0 }
+  }
 
   if @season is not none { fail Refused { text: "The season has already begun.\n" } }
   for seat in 0..@players.size {
@@ -203,6 +219,12 @@ pub fn Party.leave(edit self, client: ClientId, now: MonotonicTime) -> List<Mess
 
 // The client has sent a line, whatever becomes of it.
 pub fn Party.hear_from(edit self, client: ClientId) -> List<Message> {
+  // Their count starts afresh, and nothing else changes, not even the turn's clock.
+  claim identical(self, Party { ..old self, players: @players })
+  claim @players.size == (old @players).size and every at, was in old @players {
+    @players[at] == if was.client == client { Player { ..was, missed_turns: 0 } } else { was }
+  }
+
   edit player = @player(client)
   was_away = player.is_away()
   player.missed_turns = 0
@@ -239,6 +261,14 @@ pub fn Party.skip_turn_if_overdue(edit self, now: MonotonicTime) -> List<Message
     @has_moved_on(old self, now)
   } else {
     identical(self, old self)
+  }
+
+  // Everyone keeps their seat, and a turn is missed only by running out of time.
+  claim @players.size == (old @players).size
+  claim every player in @players {
+    player.missed_turns
+      == (old self).missed_turns_of(player.client)
+        + if has_run_out and (old self).has_turn(player.client) { 1 } else { 0 }
   }
 
   // The late player only waits.
