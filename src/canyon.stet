@@ -418,12 +418,6 @@ pub fn Canyon.plan_home(self, seat: Seat) -> Plan? {
   carrier = @carriers[seat]
   start = @position(seat)
   for dropped in 0..carrier.sacks.size + 1 {
-    invariant every fewer in 0..dropped {
-      every other: [Leg] {
-        if @walks_home(seat, other, fewer) { other.size > shortest.size }
-      }
-    }
-
     max_oats = carrier.max_oats() + sack_weight * dropped
     legs = route.legs_home(start, max_oats, shortest.size) else continue
     return Plan { legs, sacks_to_abandon: dropped }

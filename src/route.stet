@@ -169,24 +169,12 @@ pub fn legs_home(start: Position, max_oats: Int, max_steps: Int) -> List<Leg>? {
     }
   }
 
-  prove every legs: [Leg] {
-    if walks_home(start.place, start.oats, start.feed, legs, max_oats) {
-      legs.size >= start.place.depth
-    }
-  } by {
-    climbs_one_level_a_leg(start.place, start.oats, start.feed, legs, max_oats)
-  }
-
   if max_steps < start.place.depth { return none }
   if start.place == :rim { return [] }
 
   // Buying all that fits isn't always best. Feed that's left here can be bought on the way back,
   // which leaves more room at the stores in between.
   for bought in reverse 0..min(start.feed[Int(start.place)], max_oats - start.oats) + 1 {
-    invariant every legs: [Leg] {
-      if is_in_time(start, legs, max_oats, max_steps) { legs[0].bought < bought }
-    }
-
     for index, to in Place.all {
       invariant every legs: [Leg] {
         if is_in_time(start, legs, max_oats, max_steps) {

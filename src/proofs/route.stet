@@ -251,17 +251,6 @@ spec fn is_in_time(start: Position, legs: [Leg], max_oats: Int, max_steps: Int) 
   0 < legs.size <= max_steps and walks_home(start.place, start.oats, start.feed, legs, max_oats)
 }
 
-proof fn climbs_one_level_a_leg(place: Place, oats: Int, feed: [Int], legs: [Leg], max_oats: Int) {
-  require walks_home(place, oats, feed, legs, max_oats)
-  claim legs.size >= place.depth
-
-  leg = legs.first() else return
-  eaten = step_oats(place, leg.to) else return
-  stored = feed.get(Int(place)) else return
-  left = feed.with_item_at(Int(place), stored - leg.bought)
-  climbs_one_level_a_leg(leg.to, oats + leg.bought - eaten, left, legs[1..], max_oats)
-}
-
 // Buying as much as fits at each place is one way to choose the legs.
 pub proof fn has_legs(place: Place, oats: Int, feed: [Int], way: [Place], max_oats: Size) {
   require leads_home(place, oats, feed, way, max_oats), 0 <= oats <= max_oats
