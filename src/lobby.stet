@@ -59,6 +59,7 @@ fn Lobby.post(edit self, edit tx: Tx, messages: [Message]) {
 
 pub fn Lobby.hear_from(edit self, edit tx: Tx, id: ClientId) {
   table_name = @clients.at(id).table_name else return
+  if not @parties.at(table_name).has_missed_turns(id) { return }  // An edit would copy the party.
   @post(edit tx, @parties.at_to_edit(table_name).hear_from(id))
 }
 

@@ -217,6 +217,8 @@ pub fn Party.leave(edit self, client: ClientId, now: MonotonicTime) -> List<Mess
   messages
 }
 
+pub fn Party.has_missed_turns(self, client: ClientId) -> Bool { @player(client).missed_turns > 0 }
+
 // The client has sent a line, whatever becomes of it.
 pub fn Party.hear_from(edit self, client: ClientId) -> List<Message> {
   // Their count starts afresh, and nothing else changes, not even the turn's clock.
