@@ -1,7 +1,7 @@
 # Notes
 
 ## Open questions about the spec
-- **Should an away player keep their seat past an hour of silence?** Being away costs nobody their seat, but the limit on a silent connection still applies. So after an hour with no line at all they've left, and stay in the scores.
+None.
 
 ## Rules that must always hold
 1. Every oat issued is on a mule, in a store or eaten.
@@ -13,9 +13,12 @@
 7. My coins change only by a purchase, by cashing receipts or by a tow, and only I set my prices.
 8. Oats are issued only as I leave the rim, and a step eats just what its path does.
 9. Everyone is told when I become at risk or stranded, and the way home that I'm shown works.
-10. I'm skipped early only while I'm away and someone else at the table isn't.
+10. I'm skipped early only while I'm away and another person at the table isn't.
 11. The winner has the most coins of everyone who began the season.
 12. I'm never told to abandon more sacks than some way home that's just as short needs.
+13. A bot plays by my rules. It never makes a move that I'd be refused, and never holds up the table.
+14. A bot is stranded, or too late to cash its receipts, only through someone else's purchase.
+15. A fair bot buys my oats only when its own can't get it home in time.
 
 ## Other rules that a player would notice
 - A buyer may go into debt. The owner is paid in full at once, and keeps the payment even if the debt is never made good.
@@ -24,8 +27,9 @@
 - A season lasts 30 days, and the most coins wins.
 - There are no accounts or passwords. Anyone who names a table may sit at it, and one person may take several seats.
 - A player is away once two of their turns have run out of time with no line from them in between. Any line that isn't blank starts that count afresh, even one that's refused, and restarts no turn's clock.
-- An away player's turn is skipped within two seconds, as a `wait`, while someone at the table isn't away. If everyone is away, turns last two minutes. Someone alone is never skipped.
+- An away player's turn is skipped within two seconds, as a `wait`, while a person at the table isn't away. If every person is away, turns last two minutes. The only person at a table is never skipped, and a bot is never away.
 - A player who is away when a season ends stays so until they type something, or the next season begins. That starts everyone's count afresh.
+- An hour of silence closes the connection even of a player who is away, and they stay in the scores.
 - Oats on a rival's mule aren't feed on the trail, so they never count toward a route home.
 - Of the shortest ways home, the one that's shown needs the fewest sacks abandoned, and the prompt says how many. It needn't be the cheapest, and the warnings name its stores. A longer way is never shown, even to spare a sack, and a turn spent delivering or storing makes a way longer.
 - If buying all that fits would spoil that way, because some has to be left for passing again, the prompt says how much to buy.
@@ -40,3 +44,11 @@
 - Nobody can join a table during its season. Anyone seated can start one.
 - Names of players and tables are up to 16 letters or digits, and case is ignored everywhere.
 - A connection is closed after an hour of silence, a line over 1,024 bytes, or 64 KB of backed-up output. After a burst of 100 lines, it's slowed to 20 a second.
+- Between seasons, anyone seated can seat or dismiss any bot. A bot takes the next of the six seats, under the usual rules for names, and stays for later seasons. The table goes with its last person, and so do its season and its bots.
+- A bot is marked `(bot)` or `(ruthless bot)` in the roster, in `look`'s list of carriers and in the score lines, and nowhere else. Its turn is announced like anyone's.
+- Bots move before the next line is handled, in under half a second even if there are five.
+- Against a person who only waits, one bot earns at least 110 coins. Five fair bots earn at least 60 each, and no two make all the same deliveries on the same days.
+- Only someone buying from a fair bot can leave it unable to get home in time on its own oats. "In time" means by the end of day 30, with or without receipts. It abandons sacks or goes a longer way sooner than buy a rival's oats, and may take back its own though a rival is counting on them.
+- A ruthless bot may buy from anyone. As its turn begins, it makes the cheapest single purchase that strands a rival who is still playing and costs less than that rival's receipts. Its own oats cost nothing. Between equal costs it takes the fewest oats, and then the earlier seat's. It abandons no sack to make room for them, and other bots are rivals too.
+- A bot that has lost its feed goes home if the feed on the trail and the days left allow it, whatever that costs. It buys from anyone and abandons sacks as needed. If it has a way home but no time for it, it waits.
+- A stranded bot waits for three turns in a row, and calls for a tow on the fourth. After day 25 it goes on waiting.
