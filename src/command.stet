@@ -1,4 +1,5 @@
 // Turns a player's line into a command.
+import ./bot { Temper }
 import ./canyon { Amount, Price, max_load, max_price }
 import ./game { Action }
 import ./trail { Place }
@@ -8,6 +9,8 @@ const default_table = "canyon"
 
 pub type Command =
   | join(name: Text, table_name: Text)
+  | bot(name: Text, temper: Temper)
+  | dismiss(name: Text)
   | start
   | leave
   | look
@@ -26,6 +29,9 @@ pub fn parse(line: [u8]) -> Command {
   match words {
     ["join", name] => :join(parse_name(name), default_table)
     ["join", name, table_name] => :join(parse_name(name), parse_name(table_name))
+    ["bot", name] => :bot(parse_name(name), :fair)
+    ["bot", name, "ruthless"] => :bot(parse_name(name), :ruthless)
+    ["dismiss", name] => :dismiss(parse_name(name))
     ["start"] => :start
     ["leave"] => :leave
     ["look"] => :look
@@ -55,6 +61,8 @@ fn parse_action(words: [Str]) -> Action {
 
 table usage(verb: Str) -> Str {
   "join"    => "Try: join NAME, or join NAME TABLE"
+  "bot"     => "Try: bot NAME, or bot NAME ruthless"
+  "dismiss" => "Try: dismiss NAME"
   "buy"     => "Try: buy OATS, or buy OATS from NAME"
   "abandon" => "Try: abandon PLACE"
   "go"      => "Try: go PLACE"

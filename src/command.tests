@@ -4,6 +4,9 @@ test "case and spacing don't matter, and a place can be shortened" {
   expect parse("  go \t J ") == :act(:go(:juniper, false))
   expect parse("go bottom anyway") == :act(:go(:bottom, true))
   expect parse("pack b nar cave") == :act(:pack([:bottom, :narrows, :cave]))
+  expect parse("Bot Cy") == :bot("cy", :fair)
+  expect parse("bot cy RUTHLESS") == :bot("cy", :ruthless)
+  expect parse("dismiss Cy") == :dismiss("cy")
   expect parse("pack") == :act(:pack([]))
   expect parse("store 12 at 10") == :act(:store(12, 10))
   expect parse("buy 1") == :act(:buy(1, none))
@@ -50,6 +53,11 @@ test "a bad number, name or place is refused" {
     "join a\u{1b}b",
     "join é",
     "join abcdefghijklmnopq",
+    "bot",
+    "bot é",
+    "bot abcdefghijklmnopq ruthless",
+    "bot ed kind",
+    "dismiss",
     "dance",
     "",
   )

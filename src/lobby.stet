@@ -17,7 +17,7 @@ pub shared port Shared = SharedState<Lobby>
 
 pub type Lobby {
   clients: Table<ClientId, Client> = Table(),
-  parties: Table<Text, Party> = Table(),  // by table name; a party goes with its last player
+  parties: Table<Text, Party> = Table(),  // by table name; a party goes with its last person
   last_id: ClientId = 0,
 }
 
@@ -66,6 +66,8 @@ pub fn Lobby.hear_from(edit self, edit tx: Tx, id: ClientId) {
 pub fn Lobby.run(edit self, edit tx: Tx, id: ClientId, order: Command) {
   match order {
     :join(name, table_name) => @join(edit tx, id, name, table_name)
+    :bot(name, temper) => @post(edit tx, @parties.at_to_edit(@table_of(id)).seat_bot(name, temper))
+    :dismiss(name) => @post(edit tx, @parties.at_to_edit(@table_of(id)).dismiss(name))
     :leave => @leave(edit tx, id, @table_of(id))
     :start => @post(edit tx, @parties.at_to_edit(@table_of(id)).start(Clock.monotonic()))
     :act(action) =>

@@ -22,6 +22,7 @@ const table_names = ["east", "west"]
 const common_lines = [
   "start", "look", "wait", "wait", "go j", "go s", "go c", "go rim", "go n anyway", "pack j s",
   "deliver", "store 4 at 3", "buy 1", "buy 2 from p0", "abandon s", "rescue",
+  "bot p1", "bot p2 ruthless", "dismiss p1",
 ]
 
 // The claims say nothing of a call that panics, or of whom the lobby tells.

@@ -363,3 +363,80 @@ test "a shutdown doesn't wait for an idle client" with scenarios {
     expect elapsed_ms < 1000
   })
 }
+
+fn roster(seated: Str) -> Text { "Seated: {seated}. Type \"start\" to begin a season.\n" }
+
+test "bots are seated and dismissed between seasons" with scenarios {
+  with_server(() => {
+    expect send("ann", "bot cy\n").ends_with("Sit down first, with: join NAME\n")
+    _ = send("ann", "join ann\n")
+    expect send("ann", "bot cy\n") == "cy sits down. {roster("ann, cy (bot)")}"
+    three = roster("ann, cy (bot), di (ruthless bot)")
+    expect send("ann", "bot di ruthless\n") == "di sits down. {three}"
+    for (line, refusal) in [
+      ("bot cy", "Someone at that table has that name."),
+      ("bot ann", "Someone at that table has that name."),
+      ("bot ed kind", "Try: bot NAME, or bot NAME ruthless"),
+      ("dismiss ann", "No bot at this table has that name."),
+      ("dismiss zed", "No bot at this table has that name."),
+    ] {
+      expect send("ann", "{line}\nlook\n") == "{refusal}\n{three}"
+    }
+
+    expect send("bob", "join cy\n").ends_with("Someone at that table has that name.\n")
+    expect send("ann", "dismiss di\n") == "di leaves the table.\n"
+    expect send("ann", "look\n") == roster("ann, cy (bot)")
+
+    _ = send("ann", "bot b3\nbot b4\nbot b5\nbot b6\n")
+    expect send("ann", "bot b7\n") == "This table is full.\n"
+    expect send("bob", "join bob\n").starts_with("That table is full.")
+
+    expect send("ann", "dismiss b6\nstart\n").contains("Order of play: ann, cy, b3, b4, b5.\n")
+    expect send("ann", "bot ed\n") == "Bots can only sit down between seasons.\n"
+    expect send("ann", "dismiss cy\n") == "Bots can only be dismissed between seasons.\n"
+    expect send("ann", "look\n").contains("\ncy (bot)  rim ")
+  })
+}
+
+test "of a bot and a person who want the last seat at once, one gets it" with scenarios {
+  with_server(() => {
+    _ = send("ann", "join ann\nbot b2\nbot b3\nbot b4\nbot b5\n")
+    lines = [("ann", "bot cy\n"), ("bob", "join bob\n")]
+    replies = simulate(only: [], () => tasks.map(lines, ((name, line)) => send(name, line)))
+    expect replies.count(reply => reply.contains("table is full.")) == 1
+    expect send("ann", "look\n").count(", ") == 5
+  })
+}
+
+test "the only person at a table is never skipped for a bot" with scenarios {
+  with_server(() => {
+    expect not send("ann", "join ann\nbot cy\nstart\n").contains("Each turn lasts")
+    wait(5m)
+    expect receive("ann") == ""
+    expect send("ann", "wait\n").starts_with("ann waits.\nIt's cy's turn.\ncy ")
+  })
+}
+
+test "a bot doesn't count as someone who isn't away" with scenarios {
+  with_server(() => {
+    for name in ["ann", "bob"] { _ = send(name, "join {name}\n") }
+    _ = send("ann", "bot cy\nstart\n")
+    for day in 1..=3 {
+      expect hear_timeout("ann", "ann").contains("ann is away") == (day == 2)
+      heard = hear_timeout("ann", "bob")
+      expect heard.contains("bob is away") == (day == 2)
+      expect heard.contains("bob waits.\nIt's cy's turn.\ncy ")
+      expect heard.contains("Day {day + 1} of 30: your turn, ann.")
+    }
+  })
+}
+
+test "a table's bots go with its last person" with scenarios {
+  parting = each("leave\n", "quit\n", "x".repeat(2000))
+  season = each("", "start\nwait\nwait\n")
+  with_server(() => {
+    _ = send("ann", "join ann mesa\nbot cy\nbot di ruthless\n{season}")
+    expect not send("ann", parting).contains("turn")
+    expect send("bob", "join bob mesa\n").ends_with("\nbob sits down. {roster("bob")}")
+  })
+}

@@ -13,6 +13,11 @@ pub fn mail(sacks: [Place]) -> Text {
   if sacks.is_empty() { "no mail" } else { "mail for {places(sacks)}" }
 }
 
+// `after` is the game once the move has been made.
+pub fn report(events: [Event], after: Game) -> Text {
+  events.map(event => describe(event, after)).join("")
+}
+
 // `after` is the game once the event has happened.
 pub fn describe(event: Event, after: Game) -> Text {
   carriers = after.canyon.carriers

@@ -1,4 +1,5 @@
 // The players at one table, and their season if it has begun. Methods return what to tell whom.
+import ./bot { Bot, Temper }
 import ./canyon { Seat }
 import ./game { Action, Game }
 import ./news
@@ -15,12 +16,20 @@ pub data Message { to: ClientId, text: Text }
 // A command that fails with this has changed nothing.
 pub data Refused { text: Text }
 
+type Controller = person(ClientId) | bot(Bot)
+
 data Player {
-  client: ClientId,
+  controller: Controller,
   name: Text,
   seat: Seat = 0,          // dealt by `start`
   missed_turns: Size = 0,  // those that have run out of time this season, since their last line
 }
+
+fn Player.client(self) -> ClientId? {
+  if @controller is :person(client) { client } else { none }
+}
+
+fn Player.is_person(self) -> Bool { @controller is :person(_) }
 
 fn Player.is_away(self) -> Bool { @missed_turns >= missed_turns_when_away }
 
@@ -32,7 +41,8 @@ pub type Party {
   claim @players.size <= max_players
   claim every later in 0..@players.size {
     every at in 0..later {
-      @players[at].client != @players[later].client and @players[at].name != @players[later].name
+      @players[at].name != @players[later].name
+        and (not @players[at].is_person() or @players[at].client() != @players[later].client())
     }
   }
   // During a season, those who are still playing are just those at the table, each with the mule
@@ -49,20 +59,21 @@ pub type Party {
   // Only the clock counts a turn as missed, and only a line or a new season clears the count.
   claim every pub method except [skip_turn_if_overdue, hear_from, start] {
     every player in @players {
-      player.missed_turns == (old self).missed_turns_of(player.client)
+      player.missed_turns == (old self).missed_turns_of(player.client())
     }
   }
 
-// A newcomer has missed none.
-spec fn Party.missed_turns_of(self, client: ClientId) -> Int {
-  @players.first_where(player => player.client == client)?.missed_turns else 0
+// A newcomer has missed none, and nor has a bot.
+spec fn Party.missed_turns_of(self, client: ClientId?) -> Int {
+  if client is none { return 0 }
+  @players.first_where(player => player.client() == client)?.missed_turns else 0
 }
 
 spec fn Party.is_stalled(self) -> Bool { @season is some(season) and season.turn is none }
 
-spec fn Party.has_turn(self, client: ClientId) -> Bool {
+spec fn Party.has_turn(self, client: ClientId?) -> Bool {
   @season is some(season)
-    and any player in @players { player.client == client and season.turn == player.seat }
+    and any player in @players { player.client() == client and season.turn == player.seat }
 }
 
 // The next player has the turn and a fresh clock, or else nobody has a turn left.
@@ -90,26 +101,39 @@ pub fn Party.new() -> Party {
   Party {}
 }
 
-pub fn Party.is_empty(self) -> Bool { @players.is_empty() }
+// Bots don't keep a table open.
+pub fn Party.is_empty(self) -> Bool { not @players.any(player => player.is_person()) }
 
 fn Party.player(self, client: ClientId) -> edit Player {
-  @players.first_where(player => player.client == client) else panic("the client is at this table")
+  @players.first_where(player => player.client() == client)
+    else panic("the client is at this table")
 }
 
 fn Party.tell_all(self, text: Str) -> List<Message> {
-  @players.map(player => Message { to: player.client, text })
+  @players.filter_map(player => Message { to: try player.client(), text })
+}
+
+fn Party.bots(self) -> view.Bots {
+  var bots = Map<Text, Temper>()
+  for player in @players {
+    if player.controller is :bot(brain) { bots[player.name] = brain.temper }
+  }
+
+  bots
 }
 
 fn Party.roster(self) -> Text {
-  "Seated: {@players.map(player => player.name).join(", ")}. Type \"start\" to begin a season.\n"
+  bots = @bots()
+  titles = @players.map(player => view.title(player.name, bots))
+  "Seated: {titles.join(", ")}. Type \"start\" to begin a season.\n"
 }
 
 pub fn Party.look(self) -> Text {
-  if @season is some(season) { view.look(season) } else { @roster() }
+  if @season is some(season) { view.look(season, @bots()) } else { @roster() }
 }
 
 pub fn Party.join(edit self, client: ClientId, name: Str) -> List<Message> {
-  require not @players.any(player => player.client == client)
+  require not @players.any(player => player.client() == client)
   claim @has_same_turn(old self)
 
   if @season is not none or @players.size >= max_players {
@@ -117,12 +141,36 @@ pub fn Party.join(edit self, client: ClientId, name: Str) -> List<Message> {
     fail Refused { text: "That table is {why}. Open another with: join NAME TABLE\n" }
   }
 
-  if @players.any(player => player.name == name) {
+  @sit_down(Player { controller: :person(client), name })
+}
+
+pub fn Party.seat_bot(edit self, name: Str, temper: Temper) -> List<Message> {
+  if @season is not none {
+    fail Refused { text: "Bots can only sit down between seasons.\n" }
+  }
+
+  if @players.size >= max_players { fail Refused { text: "This table is full.\n" } }
+  @sit_down(Player { controller: :bot(Bot(temper)), name })
+}
+
+fn Party.sit_down(edit self, newcomer: Player) -> List<Message> {
+  if @players.any(player => player.name == newcomer.name) {
     fail Refused { text: "Someone at that table has that name.\n" }
   }
 
-  @players.push(Player { client, name })
-  @tell_all("{name} sits down. {@roster()}")
+  @players.push(newcomer)
+  @tell_all("{newcomer.name} sits down. {@roster()}")
+}
+
+pub fn Party.dismiss(edit self, name: Str) -> List<Message> {
+  if @season is not none {
+    fail Refused { text: "Bots can only be dismissed between seasons.\n" }
+  }
+
+  at = @players.find_where(player => player.name == name and not player.is_person())
+    else fail Refused { text: "No bot at this table has that name.\n" }
+  @players.remove(at)
+  @tell_all("{name} leaves the table.\n")
 }
 
 pub fn Party.start(edit self, now: MonotonicTime) -> List<Message> {
@@ -186,15 +234,14 @@ pub fn Party.act(edit self, client: ClientId, action: Action, now: MonotonicTime
     fail Refused { text }
   }
 
-  report = events.map(event => news.describe(event, season)).join("")
-  var messages = @tell_all(report)
+  var messages = @tell_all(news.report(events, season))
   if action.ends_turn() { messages.append(@begin_turn(now)) }
   messages
 }
 
 pub fn Party.leave(edit self, client: ClientId, now: MonotonicTime) -> List<Message> {
-  claim every player in @players { player.client != client }
-  claim every player in old @players { player.client == client or @players.has(player) }
+  claim every player in @players { player.client() != client }
+  claim every player in old @players { player.client() == client or @players.has(player) }
 
   // Every mule, store and coin stays where it is.
   claim if @season is some(kept) { old @season is some(was) and kept.canyon == was.canyon }
@@ -208,7 +255,8 @@ pub fn Party.leave(edit self, client: ClientId, now: MonotonicTime) -> List<Mess
 
   leaver = @player(client)
   var messages = @tell_all("{leaver.name} leaves the table.\n")
-  @players.retain(player => player.client != client)
+  @players.retain(player => player.client() != client)
+  if @is_empty() { self = Party() }  // The bots don't play on by themselves.
 
   edit season = @season else return messages
   had_turn = season.turn == leaver.seat
@@ -224,7 +272,7 @@ pub fn Party.hear_from(edit self, client: ClientId) -> List<Message> {
   // Their count starts afresh, and nothing else changes, not even the turn's clock.
   claim identical(self, Party { ..old self, players: @players })
   claim @players.size == (old @players).size and every at, was in old @players {
-    @players[at] == if was.client == client { Player { ..was, missed_turns: 0 } } else { was }
+    @players[at] == if was.client() == client { Player { ..was, missed_turns: 0 } } else { was }
   }
 
   edit player = @player(client)
@@ -233,17 +281,19 @@ pub fn Party.hear_from(edit self, client: ClientId) -> List<Message> {
   if was_away { @tell_all("{player.name} is back.\n") } else { [] }
 }
 
-// A player who is alone keeps nobody waiting.
-fn Party.is_timed(self) -> Bool { @season is not none and @players.size > 1 }
+// The only person at a table keeps nobody waiting.
+fn Party.is_timed(self) -> Bool {
+  @season is not none and @players.count(player => player.is_person()) > 1
+}
 
 fn Party.is_out_of_time(self, now: MonotonicTime) -> Bool {
   @is_timed() and now - @turn_began >= turn_limit
 }
 
-// It's the turn of a player who is away, and someone who isn't is waiting.
+// It's the turn of a player who is away, and a person who isn't is waiting.
 fn Party.is_held_up(self) -> Bool {
   @players.any(player => player.is_away() and @season?.turn == player.seat)
-    and @players.any(player => not player.is_away())
+    and @players.any(player => player.is_person() and not player.is_away())
 }
 
 pub fn Party.is_overdue(self, now: MonotonicTime) -> Bool { @is_out_of_time(now) or @is_held_up() }
@@ -254,9 +304,9 @@ pub fn Party.skip_turn_if_overdue(edit self, now: MonotonicTime) -> List<Message
   spec has_run_out =
     old @season is not none and old @players.size > 1 and now - old @turn_began >= 2m
   spec may_skip_early = any mover in old @players {
-    (old self).has_turn(mover.client)
+    (old self).has_turn(mover.client())
       and mover.missed_turns >= 2
-      and any other in old @players { other.client != mover.client and other.missed_turns < 2 }
+      and any other in old @players { other.client() != mover.client() and other.missed_turns < 2 }
   }
 
   claim if has_run_out or may_skip_early {
@@ -269,8 +319,8 @@ pub fn Party.skip_turn_if_overdue(edit self, now: MonotonicTime) -> List<Message
   claim @players.size == (old @players).size
   claim every player in @players {
     player.missed_turns
-      == (old self).missed_turns_of(player.client)
-        + if has_run_out and (old self).has_turn(player.client) { 1 } else { 0 }
+      == (old self).missed_turns_of(player.client())
+        + if has_run_out and (old self).has_turn(player.client()) { 1 } else { 0 }
   }
 
   // The late player only waits.
@@ -278,8 +328,9 @@ pub fn Party.skip_turn_if_overdue(edit self, now: MonotonicTime) -> List<Message
 
   if not @is_overdue(now) { return [] }
   late = @player_to_move() else panic("a season is cleared as soon as it's over")
-  notice = if @is_out_of_time(now) { @miss_turn(late.client) } else { [] }
-  notice + (@act(late.client, :wait, now) catch _ { panic("the player to move can always wait") })
+  client = late.client() else panic("a bot moves as soon as its turn begins")
+  notice = if @is_out_of_time(now) { @miss_turn(client) } else { [] }
+  notice + (@act(client, :wait, now) catch _ { panic("the player to move can always wait") })
 }
 
 fn Party.miss_turn(edit self, client: ClientId) -> List<Message> {
@@ -298,17 +349,33 @@ fn Party.player_to_move(self) -> Player? {
   @players.first_where(player => player.seat == seat) else panic("whoever leaves is retired")
 }
 
-// Prompts the next player, or else ends the season.
-fn Party.begin_turn(edit self, now: MonotonicTime) -> List<Message> {
-  season = @season else panic("turns are only taken during a season")
-  if @player_to_move() is some(player) {
-    @turn_began = now
-    others = @tell_all("It's {player.name}'s turn.\n").filter(note => note.to != player.client)
-    return others + [Message { to: player.client, text: view.prompt(season, player.seat) }]
+// Plays the turns of the bots who come before the next person, and returns the news of them.
+fn Party.play_bots(edit self) -> Text {
+  edit season = @season else panic("turns are only taken during a season")
+  var report = ""
+  while season.turn is some(seat) {
+    at = @players.find_where(player => player.seat == seat) else panic("whoever leaves is retired")
+    edit mover = @players[at]
+    :bot(brain) = edit mover.controller else break
+    report.add("It's {mover.name}'s turn.\n{brain.take_turn(edit season)}")
   }
 
-  scores = view.final_scores(season)
+  report
+}
+
+// Lets the bots move, and then prompts the next person, or else ends the season.
+fn Party.begin_turn(edit self, now: MonotonicTime) -> List<Message> {
+  report = @play_bots()
+  moves = if report == "" { [] } else { @tell_all(report) }
+  season = @season else panic("turns are only taken during a season")
+  if @player_to_move() is some(player) and player.client() is some(client) {
+    @turn_began = now
+    others = @tell_all("It's {player.name}'s turn.\n").filter(note => note.to != client)
+    return moves + others + [Message { to: client, text: view.prompt(season, player.seat) }]
+  }
+
+  scores = view.final_scores(season, @bots())
   @season = none
-  if not @players.is_empty() { @players.push(@players.remove(0)) }  // Someone else leads next time.
-  @tell_all(scores + @roster())
+  @players.push(@players.remove(0))  // Someone else leads next time.
+  moves + @tell_all(scores + @roster())
 }

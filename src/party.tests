@@ -224,3 +224,20 @@ test "each refusal says what's wrong" {
     There's only room for 1 on your mule. An oat weighs 1, and a sack 2.
     """)
 }
+
+test "bots move as soon as a person leaves on their turn, and anyone can dismiss them" {
+  var party = Party(), messages = List<Message>()
+  _ = party.join(ann, "ann")
+  _ = party.seat_bot("cy", :ruthless)
+  _ = party.join(bob, "bob")
+  _ = party.start(noon)
+  heard = heard_by(bob, party.leave(ann, noon))
+  expect heard.starts_with("ann leaves the table.\nIt's cy's turn.\ncy ")
+  expect heard.contains("Day 1 of 30: your turn, bob.")
+  expect not party.is_overdue(noon + 1h)
+
+  for _ in 0..30 { messages = party.act(bob, :wait, noon) }
+  expect heard_by(bob, messages).contains("\n  cy (ruthless bot): ")
+  expect heard_by(bob, messages).contains("Seated: bob, cy (ruthless bot). ")
+  expect heard_by(bob, party.dismiss("cy")) == "cy leaves the table.\n"
+}

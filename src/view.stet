@@ -1,9 +1,13 @@
 // The screens that players are shown. Every line ends with a newline.
 import unicode
+import ./bot { Temper }
 import ./canyon { Plan, Seat, max_load, max_price, rescue_fee, sack_weight }
 import ./game { Game, season_days }
 import ./news { coins, mail, oats, places }
 import ./trail { Place, climb_oats, descent_oats }
+
+// The bots at a table, by name.
+pub type Bots = Map<Text, Temper>
 
 const drawing = `
   depth 0           rim
@@ -179,18 +183,22 @@ fn stores_at(season: Game, place: Place) -> Text {
   offers.join(", ")
 }
 
-pub fn look(season: Game) -> Text {
+pub fn title(name: Str, bots: Bots) -> Text {
+  if bots.get(name) is some(temper) { "{name} ({temper.label})" } else { name }
+}
+
+pub fn look(season: Game, bots: Bots = Map()) -> Text {
   carriers = season.canyon.carriers
   carried = carriers.sum(carrier => carrier.oats)
   stored = carriers.sum(carrier => carrier.stores.sum(store => store.oats))
   whose_turn = if season.turn is some(seat) { "{carriers[seat].name}'s turn" } else { "over" }
   "Day {season.day} of {season_days}: {whose_turn}.\n"
-    + "{carrier_table(season)}\n{place_table(season)}"
+    + "{carrier_table(season, bots)}\n{place_table(season)}"
     + "Oats: {season.canyon.issued} issued = {carried} carried + {stored} stored + "
     + "{season.canyon.eaten} eaten.\n"
 }
 
-fn carrier_table(season: Game) -> Text {
+fn carrier_table(season: Game, bots: Bots) -> Text {
   var rows: List<List<Text>> = [["CARRIER", "AT", "OATS", "COINS", "RECEIPTS", "OUTLOOK", "MAIL"]]
   for seat, carrier in season.canyon.carriers {
     outlook = match season.canyon.outlook(seat) {
@@ -200,7 +208,7 @@ fn carrier_table(season: Game) -> Text {
     }
 
     rows.push([
-      carrier.name,
+      title(carrier.name, bots),
       carrier.place.name,
       "{carrier.oats}",
       "{carrier.coins}",
@@ -224,13 +232,13 @@ fn place_table(season: Game) -> Text {
   unicode.format_table(rows, [:left, :right, :right])
 }
 
-pub fn final_scores(season: Game) -> Text {
+pub fn final_scores(season: Game, bots: Bots = Map()) -> Text {
   carriers = season.canyon.carriers
   var text = "\nSnow closes the trail, and the season is over.\n"
   for seat in season.seats().sorted_by(player => -carriers[player].coins) {
     carrier = carriers[seat]
     note = if season.playing.has(seat) { "" } else { " (left)" }
-    text.add("  {carrier.name}{note}: {coins(carrier.coins)}")
+    text.add("  {title(carrier.name, bots)}{note}: {coins(carrier.coins)}")
     if carrier.receipts > 0 {
       text.add(" (receipts for {carrier.receipts} never reached the rim)")
     }
