@@ -428,6 +428,33 @@ pub fn Canyon.plan_home(self, seat: Seat) -> Plan? {
   panic("a mule with no mail can follow a shortest way")
 }
 
+// Of the ways home that are as short as the plan and keep as much mail, returns the first leg of
+// one that buys the least here. The carrier is below the rim.
+pub fn Canyon.thriftiest_leg(self, seat: Seat, plan: Plan) -> Leg {
+  require seat < @carriers.size
+
+  start = @position(seat)
+  max_oats = @carriers[seat].max_oats() + sack_weight * plan.sacks_to_abandon
+  for bought in 0..plan.legs[0].bought {
+    for to in Place.all {
+      next = start.step(bought, to) else continue
+      if route.legs_home(next, max_oats, plan.legs.size - 1) is not none {
+        return Leg { bought, to }
+      }
+    }
+  }
+
+  plan.legs[0]
+}
+
+// The trail with nobody else's stores on it. The carrier has seat 0 there.
+pub fn Canyon.without_rivals(self, seat: Seat) -> Canyon {
+  require seat < @carriers.size
+
+  carrier = @carriers[seat]
+  Canyon { carriers: [carrier], issued: carrier.oats + carrier.stores.sum(store => store.oats) }
+}
+
 pub fn Plan.places(self) -> List<Place> { @legs.map(leg => leg.to) }
 
 pub fn Canyon.outlook(self, seat: Seat) -> Outlook {

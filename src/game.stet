@@ -67,6 +67,9 @@ pub fn Game.new(names: [Text]) -> Game {
   Game { canyon, playing: List.filled_by(names.size, seat => seat) }
 }
 
+// For the carrier whose turn it is, counting this one.
+pub fn Game.turns_left(self) -> Int { season_days - @day + 1 }
+
 pub fn Action.ends_turn(self) -> Bool {
   match self {
     :pack(_) | :buy(_, _) | :abandon(_) => false
@@ -227,7 +230,7 @@ fn Game.seat_named(self, name: Str) -> Seat {
 }
 
 // The buyer's own oats are the cheapest, and a tie goes to the earlier seat.
-fn Game.cheapest_seller(self, buyer: Seat) -> Seat {
+pub fn Game.cheapest_seller(self, buyer: Seat) -> Seat {
   require buyer < @canyon.carriers.size
   claim if succeeds { is_best_offer(@canyon.carriers, buyer, result) }
   claim if fails {

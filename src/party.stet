@@ -186,6 +186,7 @@ pub fn Party.start(edit self, now: MonotonicTime) -> List<Message> {
   for seat in 0..@players.size {
     @players[seat].seat = seat
     @players[seat].missed_turns = 0
+    if edit @players[seat].controller is :bot(brain) { brain = Bot(brain.temper) }
   }
 
   names = @players.map(player => player.name)
@@ -357,7 +358,7 @@ fn Party.play_bots(edit self) -> Text {
     at = @players.find_where(player => player.seat == seat) else panic("whoever leaves is retired")
     edit mover = @players[at]
     :bot(brain) = edit mover.controller else break
-    report.add("It's {mover.name}'s turn.\n{brain.take_turn(edit season)}")
+    report.add("It's {mover.name}'s turn.\n{brain.take_turn(edit season, seat)}")
   }
 
   report

@@ -73,7 +73,7 @@ pub spec fn climbs_out_from_anywhere(oats: Int) -> Bool {
 }
 
 // Picks up some of the feed here, and takes a step.
-fn Position.step(self, taken: Size, to: Place) -> Position? {
+pub fn Position.step(self, taken: Size, to: Place) -> Position? {
   eaten = try step_oats(@place, to)
   gathered = @oats + taken
   if gathered < eaten { return none }

@@ -154,7 +154,7 @@ fn directions(season: Game, seat: Seat, plan: Plan) -> Text {
 }
 
 fn time_warning(season: Game, seat: Seat, steps_home: Int) -> Text {
-  turns_left = season_days - season.day + 1
+  turns_left = season.turns_left()
   turns = turns_left.with_noun("turn", "turns")
   if turns_left <= steps_home + 1 {
     return "  WARNING: you have {turns} left, and the way home takes {steps_home}.\n"

@@ -1,0 +1,186 @@
+import random
+import ./canyon { Canyon }
+import ./command
+import ./game { season_days }
+import ./trail { Place }
+
+const ann = 0
+const cy = 1
+
+// Plays the lines for one seat, and returns the news of them.
+fn type_lines(edit season: Game, seat: Seat, lines: Str) -> ignorable Text {
+  var report = ""
+  for line in lines.split(',') {
+    :act(action) = command.parse(line) else panic("not an action")
+    report.add(news.report(season.play(seat, action), season))
+  }
+
+  report
+}
+
+// Returns the season at ann's turn on that day. Each has typed their lines, and then waited.
+fn season_after(hers: Str, its: Str, day: Int) -> Game {
+  var season = Game(["ann", "cy"])
+  var scripts = [hers.split(',').list(), its.split(',').list()]
+  while season.day < day and season.turn is some(seat) {
+    type_lines(
+      edit season,
+      seat,
+      if scripts[seat].is_empty() { "wait" } else { scripts[seat].remove(0) },
+    )
+  }
+
+  season
+}
+
+// Ann waits each day, and this returns the news of each of cy's turns.
+fn Bot.play_days(edit self, edit season: Game, days: Int) -> List<Text> {
+  var reports = List<Text>()
+  for _ in 0..days {
+    if season.turn == ann { type_lines(edit season, ann, "wait") }
+    reports.push(@take_turn(edit season, cy))
+  }
+
+  reports
+}
+
+// Ends at the bottom on day 11, with 7 oats, a receipt for 70, and 3 oats stored at the spring.
+const to_the_bottom =
+  "go j,go s,store 5 at 10,go j,go rim,pack b,go j,go s,buy 2,go c,go n,go b,deliver"
+
+const is_stranded = "STRANDED: cy has no route home with the feed now on the trail.\n"
+
+const is_towed =
+  "The ranger tows cy to the rim, for 5 coins and any receipts.\ncy is out of danger.\n"
+
+fn stranded_on(day: Int) -> Game {
+  var season = season_after("go j,go s", to_the_bottom, day)
+  expect type_lines(edit season, ann, "buy 1").ends_with(is_stranded)
+  season
+}
+
+test "a stranded bot waits for three turns, and is towed on the fourth" {
+  var bot = Bot(each(Temper.all)), season = stranded_on(each(12, 22))
+  expect bot.play_days(edit season, 4) == ["cy waits.\n", "cy waits.\n", "cy waits.\n", is_towed]
+  mule = season.canyon.carriers[cy]
+  expect (mule.place, mule.coins, mule.receipts) == (:rim, 10 - 5, 0)
+}
+
+test "a bot calls for no tow after day 25" {
+  var bot = Bot(each(Temper.all)), season = stranded_on(23)
+  expect bot.play_days(edit season, 8).all(report => report == "cy waits.\n")
+  expect season.turn is none
+}
+
+test "a stranded bot goes home once feed comes, and buys only what its own oats leave short" {
+  var bot = Bot(each(Temper.all)), season = stranded_on(12)
+  expect bot.play_days(edit season, 1) == ["cy waits.\n"]
+  type_lines(edit season, ann, "store {each(1, 5)} at 10")
+  reports = bot.play_days(edit season, 5)
+  expect reports[3].starts_with("cy takes back 2 oats, and now carries 3.\n")
+  expect reports[3].contains("cy pays ann 10 coins for 1 oat at spring, and now carries 4.\n")
+  expect reports[4].ends_with("cy cashes receipts for 70 coins, and has 70.\n")
+}
+
+test "a bot that is stranded a second time waits for three turns again" {
+  var bot = Bot(:fair), season = stranded_on(12)
+  _ = bot.play_days(edit season, 3)
+  type_lines(edit season, ann, "store 1 at 10")
+  expect bot.play_days(edit season, 1)[0].starts_with("cy climbs")
+  expect type_lines(edit season, ann, "buy 1").ends_with(is_stranded)
+  expect bot.play_days(edit season, 4) == ["cy waits.\n", "cy waits.\n", "cy waits.\n", is_towed]
+}
+
+test "a fair bot goes down for its own oats if there's time, and else buys a rival's" {
+  its = "go j,go m,store 6 at 1,go j,go rim,pack j,go j,deliver,store 8 at 1"
+  (day, first_move) = each((28, "cy goes down to mine"), (29, "cy pays ann 3 coins for 1 oat"))
+  var bot = Bot(:fair), season = season_after("go j,store 9 at 3", its, day)
+  type_lines(edit season, ann, "buy 8 from cy")
+  expect bot.play_days(edit season, 31 - day)[0].starts_with(first_move)
+  expect season.canyon.carriers[cy].place == :rim
+}
+
+test "a bot abandons its shallowest sack when the way home needs the room" {
+  var bot = Bot(each(Temper.all))
+  hers = "go j,go s,go t,store 8 at 1"
+  var season = season_after(hers, "wait,wait,pack b d n e,go j,go s,go t", 6)
+  reports = bot.play_days(edit season, 3)
+  expect reports[0].starts_with("cy abandons the sack for echo.\ncy pays ann 5 coins for 5 oats")
+  expect season.canyon.carriers[cy].place == :rim and season.canyon.carriers[cy].sacks.size == 3
+}
+
+// Tries every series of purchases and steps that a real mule could make, once it has no mail.
+fn can_get_home(start: Canyon, seat: Seat, sellers: [Seat], turns: Int) -> Bool {
+  mule = start.carriers[seat]
+  if mule.place == :rim { return true }
+  if turns < mule.place.depth { return false }
+  if mule.oats >= 2 * mule.place.depth { return true }
+
+  var loaded = copy start
+  for address in mule.sacks { loaded.unload_sack(seat, address) }
+  loop {
+    for to in mule.place.neighbors() {
+      var after = copy loaded
+      after.travel(seat, to) catch _ { continue }
+      if can_get_home(after, seat, sellers, turns - 1) { return true }
+    }
+
+    owner =
+      sellers.first_where(at => loaded.carriers[at].store_at(mule.place).oats > 0) else return false
+    _ = loaded.buy(seat, owner, 1) catch _ { return false }
+  }
+}
+
+// Mostly goes down, and delivers, stores and buys on the way. It's never refused.
+fn wander(edit rng: random.Rng, edit season: Game, seat: Seat) {
+  while season.turn == seat {
+    mule = season.canyon.carriers[seat]
+    paths = mule.place.neighbors()
+    action: Action = match rng.below(12) {
+      0 => :pack(rng.sample(Place.all[1..], rng.below(5)))
+      1 => :buy(rng.between(1, 3), none)
+      2 | 3 => :deliver
+      4 | 5 => :store(rng.between(1, 5), rng.between(1, 10))
+      6 => :rescue
+      7 | 8 => :go(paths[paths.size - 1], rng.chance(0.3))
+      else => :go(paths[rng.below(paths.size)], rng.chance(0.3))
+    }
+
+    _ = season.play(seat, action) catch _ {
+      if rng.chance(0.05) { type_lines(edit season, seat, "wait") }
+    }
+  }
+}
+
+// Plays the bot's turn, and holds it to the rules by trying what a real mule could do.
+fn Bot.take_checked_turn(edit self, edit season: Game, seat: Seat) {
+  before = copy season
+  turns = season_days - before.day + 1
+  everyone = season.seats()
+  report = @take_turn(edit season, seat)
+  expect (season.day, season.turn) != (before.day, before.turn)
+  expect not report.contains("STRANDED: p{seat} ")
+  if can_get_home(before.canyon, seat, everyone, turns) {
+    expect can_get_home(season.canyon, seat, everyone, turns - 1)
+  }
+
+  if @temper == :fair and can_get_home(before.canyon, seat, [seat], turns) {
+    expect can_get_home(season.canyon, seat, [seat], turns - 1)
+    expect not report.contains(" pays ")
+  }
+}
+
+// Three others wander throughout, and the bot takes over a wanderer's mule on some day.
+test "from any position, a bot stays in time, and a fair one on its own oats" (seed: u32) {
+  var rng = random.new(seed), season = Game(["p0", "p1", "p2", "p3"])
+  var bot = Bot(Temper.all[rng.below(2)])
+  its_seat = rng.below(4)
+  first_day = rng.between(1, season_days)
+  while season.turn is some(seat) {
+    if seat == its_seat and season.day >= first_day {
+      bot.take_checked_turn(edit season, seat)
+    } else {
+      wander(edit rng, edit season, seat)
+    }
+  }
+}
