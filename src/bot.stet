@@ -3,6 +3,7 @@ import ./canyon { Seat }
 import ./game { Action, Game }
 import ./homeward
 import ./news
+import ./trip
 
 const turns_before_tow = 3
 const last_day_for_tow = 25
@@ -14,7 +15,8 @@ pub table Temper | label: Str {
 
 pub type Bot {
   pub readonly temper: Temper,
-  turns_stranded: Size = 0,  // those in a row that it has waited out
+  errands: List<Action> = [],  // the rest of the trip that it's on
+  turns_stranded: Size = 0,    // those in a row that it has waited out
 }
 
 pub fn Bot.new(temper: Temper) -> Bot { Bot { temper } }
@@ -22,11 +24,38 @@ pub fn Bot.new(temper: Temper) -> Bot { Bot { temper } }
 // Plays the whole of the turn that has just begun, and returns the news of it.
 pub fn Bot.take_turn(edit self, edit season: Game, seat: Seat) -> Text {
   if season.canyon.way_home(seat) is none {
+    @errands.clear()
     return play(edit season, seat, @await_feed(season.day))
   }
 
   @turns_stranded = 0
+  if season.canyon.carriers[seat].place == :rim { @errands = trip.choose(season, seat) }
+  if @follow_trip(edit season, seat) is some(report) { return report }
+
+  @errands.clear()
   head_home(edit season, seat)
+}
+
+// Plays the trip's next turn, unless that would be refused or leave the bot unable to get home in
+// time. A rival's purchase can have spoiled the trip since it was chosen.
+fn Bot.follow_trip(edit self, edit season: Game, seat: Seat) -> Text? {
+  var trial = season, report = ""
+  loop {
+    if @errands.is_empty() { return none }
+    action = if trip.purchase(trial.canyon, seat, @errands) is some((amount, owner)) {
+      :buy(amount, trial.canyon.carriers[owner].name)
+    } else {
+      @errands.remove(0)
+    }
+
+    events = trial.play(seat, action) catch _ { return none }
+    report.add(news.report(events, trial))
+    if action.ends_turn() { break }
+  }
+
+  if not trial.canyon.without_rivals(seat).can_get_home(0, season.turns_left() - 1) { return none }
+  season = trial
+  report
 }
 
 fn Bot.await_feed(edit self, day: Int) -> Action {

@@ -184,3 +184,54 @@ test "from any position, a bot stays in time, and a fair one on its own oats" (s
     }
   }
 }
+
+// The person in that seat only waits. Returns the season's end, and who delivered where and when.
+fn play_season(person: Seat, take bots: List<Bot>) -> (Game, List<Text>) {
+  var season = Game(List.filled_by(bots.size + 1, seat => "p{seat}"))
+  var deliveries: List<Text> = List.filled(bots.size, Text())
+  while season.turn is some(seat) {
+    if seat == person {
+      type_lines(edit season, seat, "wait")
+      continue
+    }
+
+    at = if seat < person { seat } else { seat - 1 }
+    day = season.day
+    report = bots[at].take_turn(edit season, seat)
+    expect not report.contains("STRANDED") and not report.contains(" pays ")
+    if report.contains(" brings ") {
+      deliveries[at].add("{season.canyon.carriers[seat].place.name} {day}, ")
+    }
+  }
+
+  (season, deliveries)
+}
+
+test "against a person who only waits, a bot earns at least 110 coins from either seat" {
+  person = each(0, 1)
+  (season, _) = play_season(person, [Bot(each(Temper.all))])
+  mule = season.canyon.carriers[1 - person]
+  expect mule.coins >= 110 and mule.receipts == 0
+}
+
+test "two to five fair bots earn at least 60 each, and no two deliver alike, in any order of play" {
+  count = each(2..=5)
+  person = each(0..=count)
+  (season, deliveries) = play_season(person, List.filled(count, Bot(:fair)))
+  expect Set.of(deliveries).size == count
+  for seat, mule in season.canyon.carriers {
+    expect seat == person or (mule.coins >= 60 and mule.receipts == 0)
+  }
+}
+
+test "a bot whose feed is bought before it sets out stocks up again" {
+  var bot = Bot(:fair), season = Game(["ann", "cy"])
+  for line in ["go o", "go f", "store 6 at 1"] {
+    type_lines(edit season, ann, line)
+    _ = bot.take_turn(edit season, cy)
+  }
+
+  type_lines(edit season, ann, "buy 6 from cy")
+  expect not bot.play_days(edit season, 27).any(report => report.contains(" pays "))
+  expect season.canyon.carriers[cy].coins >= 60 + 70
+}

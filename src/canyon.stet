@@ -355,6 +355,12 @@ pub fn Canyon.way_home(self, seat: Seat) -> List<Place>? {
   route.way_home(@position(seat))
 }
 
+pub fn Canyon.can_get_home(self, seat: Seat, turns: Int) -> Bool {
+  require seat < @carriers.size
+
+  @way_home(seat) is some(way) and way.size <= turns
+}
+
 // The most steps that the way home could take after a step from below the rim to `to`, whatever the
 // carrier buys first. Returns none if no such step leaves a way home.
 pub fn Canyon.most_steps_home_after(self, seat: Seat, to: Place) -> Int? {

@@ -440,3 +440,18 @@ test "a table's bots go with its last person" with scenarios {
     expect send("bob", "join bob mesa\n").ends_with("\nbob sits down. {roster("bob")}")
   })
 }
+
+test "a bot beats a person who pastes a season of waits, and leads the next" with scenarios {
+  with_server(() => {
+    _ = send("ann", "join ann\nbot cy\n")
+    heard = send("ann", "start\n" + "wait\n".repeat(30))
+    expect heard.count("ann waits.\nIt's cy's turn.\ncy ") == 30
+    (earned, some(rest)) = (heard.cut_text("over.\n  cy (bot): ").1 else "").cut(' ')
+      else panic("cy doesn't lead the scores")
+    expect earned.to_int() is some(coins) and coins >= 110
+    expect rest == "coins\n  ann: 0 coins\ncy wins!\n{roster("cy (bot), ann")}"
+
+    (before, prompt) = send("ann", "start\n").cut_text("Day 1 of 30: your turn, ann.")
+    expect before.contains("\ncy goes down to ") and prompt is not none
+  })
+}

@@ -1,0 +1,147 @@
+// The trips that a bot makes from the rim, and which of them it makes next. Nothing here has to be
+// right for a bot to be safe, since `Bot.follow_trip` checks each turn before it's played.
+import ./canyon { Amount, Canyon, Carrier, Seat, max_load, max_price, sack_weight }
+import ./game { Action, Game }
+import ./trail { Place, climb_oats, descent_oats }
+
+// Goes straight down through these places, and back the same way. It takes whatever mail is left
+// for the deepest `sack_count` of them. A supply trip stores all its spare oats where it turns
+// round.
+data Trip { descent: List<Place>, sack_count: Size, is_supply: Bool = false }
+
+// What some trips would earn, and the trail once they're over.
+data Rehearsal { canyon: Canyon, profit: Int = 0, days: Int = 0 }
+
+// Each seat has its own first goal, so that no two bots play alike.
+const first_goals: List<List<Place>> = [
+  [:juniper, :spring, :cave, :narrows, :bottom],
+  [:overlook, :fort, :terrace, :dunes, :bottom],
+  [:juniper, :mine, :echo, :narrows],
+  [:overlook, :spring, :terrace, :dunes],
+  [:overlook, :fort, :terrace, :dunes],
+  [:juniper, :mine, :echo, :narrows, :bottom],
+]
+
+const mail_trips: List<Trip> =
+  descents().flat_map(descent => [1, 2].map(sack_count => Trip { descent, sack_count }))
+
+// From any deeper, a mule has few oats to spare.
+const supply_trips: List<Trip> = descents()
+  .filter(descent => descent.size <= 2)
+  .flat_map(descent => [0, 1].map(sack_count => Trip { descent, sack_count, is_supply: true }))
+
+// Every way straight down from the rim to a place.
+fn descents() -> List<List<Place>> {
+  var found = Place.rim.neighbors().map(place => List.filled(1, place)), done = 0
+  while done < found.size {
+    descent = found[done]
+    end = descent[descent.size - 1]
+    for next in end.neighbors() {
+      if next.depth > end.depth { found.push(descent + [next]) }
+    }
+
+    done += 1
+  }
+
+  found
+}
+
+// Returns the errands of the next trip for a bot at the rim, or none of them if no trip would pay.
+pub fn choose(season: Game, seat: Seat) -> List<Action> {
+  goal = first_goals[seat]
+  trip = best_trip(season, seat, mail_trips.filter(mail => mail.descent == goal))
+    else best_trip(season, seat, mail_trips)
+    else return []
+  trip.errands(season.canyon.carriers[seat])
+}
+
+// Finds the mail trip that earns the most a day, with or without a supply trip before it, and
+// returns whichever comes first.
+fn best_trip(season: Game, seat: Seat, candidates: [Trip]) -> Trip? {
+  start = Rehearsal { canyon: season.canyon }
+  var beginnings: List<(Trip?, Rehearsal)> = [(none, start)]
+  for supply in supply_trips {
+    if start.after(supply, season, seat) is some(stocked) { beginnings.push((supply, stocked)) }
+  }
+
+  closed = season.canyon.carriers[seat].closed
+  var best: Trip? = none, best_profit = 0, best_days = 1
+  for (supply, before) in beginnings {
+    for mail in candidates {
+      if closed.has(mail.end()) { continue }
+      if supply is some(first) and not mail.descent.has(first.end()) { continue }
+      after = before.after(mail, season, seat) else continue
+      if after.profit > before.profit and after.profit * best_days > best_profit * after.days {
+        (best, best_profit, best_days) = (supply else mail, after.profit, after.days)
+      }
+    }
+  }
+
+  best
+}
+
+fn Trip.end(self) -> Place { @descent[@descent.size - 1] }
+
+// All that the trip does, apart from picking up oats.
+fn Trip.errands(self, carrier: Carrier) -> List<Action> {
+  sacks = @descent.last_items(@sack_count).filter(place => not carrier.closed.has(place))
+  var errands: List<Action> = [:pack(sacks)]
+  for place in @descent {
+    errands.push(:go(place, false))
+    if sacks.has(place) { errands.push(:deliver) }
+  }
+
+  if @is_supply {
+    eaten = @descent.size * (descent_oats + climb_oats)
+    errands.push(:store(Amount(max_load - sack_weight * sacks.size - eaten), max_price))
+  }
+
+  for place in reverse @descent[..@descent.size - 1] { errands.push(:go(place, false)) }
+  errands + [:go(:rim, false)]
+}
+
+// Makes the trip on a copy of the trail, while rivals stand still. Returns none if the oats or the
+// days would run out.
+fn Rehearsal.after(self, trip: Trip, season: Game, seat: Seat) -> Rehearsal? {
+  errands = trip.errands(@canyon.carriers[seat])
+  days = @days + errands.count(errand => errand.ends_turn())
+  if days > season.turns_left() { return none }
+
+  var canyon = @canyon
+  {
+    for at, errand in errands {
+      while purchase(canyon, seat, errands[at..]) is some((amount, owner)) {
+        _ = canyon.buy(seat, owner, amount)
+      }
+
+      match errand {
+        :pack(sacks) => canyon.pack(seat, sacks)
+        :go(to, _) => canyon.travel(seat, to)
+        :deliver => _ = canyon.deliver(seat, season.would_be_first(canyon.carriers[seat].place))
+        :store(amount, price) => canyon.leave_store(seat, amount, price)
+        :buy(_, _) | :abandon(_) | :rescue | :wait => panic("no trip has such an errand")
+      }
+    }
+  } catch _ {
+    return none
+  }
+
+  profit = canyon.carriers[seat].coins - season.canyon.carriers[seat].coins
+  Rehearsal { canyon, profit, days }
+}
+
+// What to buy before the first of these errands, and from whom. Just before a step, a bot takes
+// back as many of its oats as the rest of the trip needs.
+pub fn purchase(canyon: Canyon, seat: Seat, errands: [Action]) -> (Amount, Seat)? {
+  if errands.first() is not some(:go(_, _)) { return none }
+
+  mule = canyon.carriers[seat]
+  var place = mule.place, short = -mule.oats
+  for errand in errands {
+    :go(to, _) = errand else continue
+    short += if to.depth < place.depth { climb_oats } else { descent_oats }
+    place = to
+  }
+
+  (try Amount.of(min(mule.store_at(mule.place).oats, min(short, mule.room()))), seat)
+}
