@@ -1,5 +1,5 @@
 // A carrier that the server plays.
-import ./canyon { Seat }
+import ./canyon { Amount, Seat }
 import ./game { Action, Game }
 import ./homeward
 import ./news
@@ -19,10 +19,49 @@ pub type Bot {
   turns_stranded: Size = 0,    // those in a row that it has waited out
 }
 
+// A purchase that's made to strand a rival.
+data Ambush { owner: Seat, amount: Amount, cost: Int }
+
 pub fn Bot.new(temper: Temper) -> Bot { Bot { temper } }
 
 // Plays the whole of the turn that has just begun, and returns the news of it.
 pub fn Bot.take_turn(edit self, edit season: Game, seat: Seat) -> Text {
+  var report = ""
+  if @temper == :ruthless and cheapest_ambush(season, seat) is some(ambush) {
+    report = play(edit season, seat, :buy(ambush.amount, season.canyon.carriers[ambush.owner].name))
+  }
+
+  report + @move(edit season, seat)
+}
+
+// Returns the cheapest purchase that strands a rival, and costs less than their receipts. Between
+// equal costs, it's the one of fewest oats, and then from the earlier seat.
+fn cheapest_ambush(season: Game, seat: Seat) -> Ambush? {
+  carriers = season.canyon.carriers
+  mule = carriers[seat]
+  targets = season.playing.filter(rival => {
+    rival != seat and carriers[rival].receipts > 0 and season.canyon.way_home(rival) is not none
+  })
+
+  var best: Ambush? = none
+  for amount in 1..=mule.room() {
+    for owner, seller in carriers {
+      store = seller.store_at(mule.place)
+      cost = if owner == seat { 0 } else { amount * store.price }
+      if store.oats < amount or (best is some(known) and known.cost <= cost) { continue }
+
+      var after = copy season.canyon
+      _ = after.buy(seat, owner, Amount(amount)) catch _ { panic("they're there, and they fit") }
+      if targets.any(rival => cost < carriers[rival].receipts and after.way_home(rival) is none) {
+        best = Ambush { owner, amount: Amount(amount), cost }
+      }
+    }
+  }
+
+  best
+}
+
+fn Bot.move(edit self, edit season: Game, seat: Seat) -> Text {
   if season.canyon.way_home(seat) is none {
     @errands.clear()
     return play(edit season, seat, @await_feed(season.day))

@@ -18,10 +18,12 @@ fn type_lines(edit season: Game, seat: Seat, lines: Str) -> ignorable Text {
   report
 }
 
-// Returns the season at ann's turn on that day. Each has typed their lines, and then waited.
-fn season_after(hers: Str, its: Str, day: Int) -> Game {
-  var season = Game(["ann", "cy"])
-  var scripts = [hers.split(',').list(), its.split(',').list()]
+// Returns the season at ann's turn on that day. Each has typed their lines, and then waited. Bob
+// plays only if he has any.
+fn season_after(hers: Str, its: Str, day: Int, his: Str = "") -> Game {
+  names: List<Text> = if his == "" { ["ann", "cy"] } else { ["ann", "cy", "bob"] }
+  var season = Game(names)
+  var scripts = [hers, its, his].map(lines => lines.split(',').list())
   while season.day < day and season.turn is some(seat) {
     type_lines(
       edit season,
@@ -109,6 +111,65 @@ test "a bot abandons its shallowest sack when the way home needs the room" {
   expect season.canyon.carriers[cy].place == :rim and season.canyon.carriers[cy].sacks.size == 3
 }
 
+// Cy ends at the spring with 6 oats and no mail.
+const to_the_spring = "pack m f,go j,go s,abandon m,abandon f"
+const ann_is_stranded = "STRANDED: ann has no route home with the feed now on the trail.\n"
+
+fn first_turn(temper: Temper, start: Game) -> Text {
+  var bot = Bot(temper), season = start
+  bot.play_days(edit season, 1)[0]
+}
+
+test "a ruthless bot strands a rival and then moves, where a fair one buys nothing" {
+  season = season_after(to_the_bottom, to_the_spring, 12)
+  expect first_turn(:fair, season) == "cy climbs to juniper, with 4 oats left.\n"
+  expect first_turn(:ruthless, season)
+    == "cy pays ann 10 coins for 1 oat at spring, and now carries 7.\n{ann_is_stranded}"
+      + "cy climbs to juniper, with 5 oats left.\n"
+}
+
+test "a ruthless bot strands nobody who has left, has no receipts or is stranded already" {
+  var retired = season_after(to_the_bottom, to_the_spring, 12)
+  retired.retire(ann)
+  season = each(
+    retired,
+    season_after(to_the_bottom.replace("deliver", "wait"), to_the_spring, 12),
+    season_after("{to_the_bottom},store 7 at 1", "{to_the_spring},{"wait,".repeat(7)}buy 1", 13),
+  )
+  expect first_turn(:ruthless, season).starts_with("cy climbs")
+}
+
+test "a ruthless bot's purchase has to cost less than the receipts, and fit on its mule" {
+  // Ann has a receipt for 6, and is stranded if two of her oats go.
+  (price, its, is_struck) = each(
+    (2, "go j,go s", true),
+    (3, "go j,go s", false),
+    (2, "go o,wait,go s,buy 1 from bob", false),
+  )
+  hers = "pack j,go j,deliver,go s,go j,go s,store 5 at {price}"
+  season =
+    season_after(hers, its, 9, if its.contains("bob") { "go j,go s,store 1 at 1" } else { "" })
+  expect first_turn(:ruthless, season).contains(ann_is_stranded) == is_struck
+}
+
+test "a ruthless bot strands a rival in the cheapest way, and its own oats cost nothing" {
+  hers = to_the_bottom.replace("store 5", "store 3")
+  for (its, his, purchase) in [
+    (to_the_spring, "go j,go s,store 2 at 4", "cy pays bob 4 coins for 1 oat"),
+    (to_the_spring, "go j,go s,store 3 at 4", "cy pays bob 8 coins for 2 oats"),
+    ("{to_the_spring},store 2 at 10", "go j,go s,store 1 at 1", "cy takes back 2 oats"),
+  ] {
+    report = first_turn(:ruthless, season_after(hers, its, 12, his))
+    expect report.starts_with(purchase) and report.contains(ann_is_stranded)
+  }
+}
+
+test "a fair bot takes back its own oats though a rival is counting on them" {
+  season = season_after("go j,go s,go c,go n,go b", "{to_the_spring},store 6 at 1", 6)
+  expect first_turn(:fair, season)
+    .starts_with("cy takes back 4 oats, and now carries 4.\n{ann_is_stranded}")
+}
+
 // Tries every series of purchases and steps that a real mule could make, once it has no mail.
 fn can_get_home(start: Canyon, seat: Seat, sellers: [Seat], turns: Int) -> Bool {
   mule = start.carriers[seat]
@@ -152,6 +213,26 @@ fn wander(edit rng: random.Rng, edit season: Game, seat: Seat) {
   }
 }
 
+// Types every purchase, and goes by what the table is told and what the buyer is left with.
+fn least_ambush_cost(season: Game, seat: Seat) -> Int? {
+  carriers = season.canyon.carriers
+  var costs = List<Int>()
+  for seller in carriers.filter(owner => owner.store_at(carriers[seat].place).oats > 0) {
+    for amount in 1..=12 {
+      var after = copy season
+      report = type_lines(edit after, seat, "buy {amount} from {seller.name}") catch _ { break }
+      cost = carriers[seat].coins - after.canyon.carriers[seat].coins
+      if carriers.any(
+        rival => report.contains("STRANDED: {rival.name} ") and cost < rival.receipts
+      ) {
+        costs.push(cost)
+      }
+    }
+  }
+
+  costs.min()
+}
+
 // Plays the bot's turn, and holds it to the rules by trying what a real mule could do.
 fn Bot.take_checked_turn(edit self, edit season: Game, seat: Seat) {
   before = copy season
@@ -162,6 +243,17 @@ fn Bot.take_checked_turn(edit self, edit season: Game, seat: Seat) {
   expect not report.contains("STRANDED: p{seat} ")
   if can_get_home(before.canyon, seat, everyone, turns) {
     expect can_get_home(season.canyon, seat, everyone, turns - 1)
+  }
+
+  ambush_cost = if @temper == :ruthless { least_ambush_cost(before, seat) } else { none }
+  if ambush_cost is some(cost) {
+    first = report.lines()[0]
+    expect first.starts_with(if cost == 0 { "p{seat} takes back " } else { "p{seat} pays " })
+    expect cost == 0 or first.contains(" {news.coins(cost)} for ")
+    expect report.lines()[1..]
+          .first_where(line => line.starts_with("STRANDED") or line.starts_with("p{seat} "))
+        is some(next)
+      and next.starts_with("STRANDED")
   }
 
   if @temper == :fair and can_get_home(before.canyon, seat, [seat], turns) {
