@@ -24,6 +24,9 @@ data Ambush { owner: Seat, amount: Amount, cost: Int }
 
 pub fn Bot.new(temper: Temper) -> Bot { Bot { temper } }
 
+// Whether its trips can count on rivals' oats.
+fn Bot.may_pay(self) -> Bool { @temper == :ruthless }
+
 // Plays the whole of the turn that has just begun, and returns the news of it.
 pub fn Bot.take_turn(edit self, edit season: Game, seat: Seat) -> Text {
   var report = ""
@@ -68,7 +71,7 @@ fn Bot.move(edit self, edit season: Game, seat: Seat) -> Text {
   }
 
   @turns_stranded = 0
-  if season.canyon.carriers[seat].place == :rim { @errands = trip.choose(season, seat) }
+  if season.canyon.carriers[seat].place == :rim { @errands = trip.choose(season, seat, @may_pay()) }
   if @follow_trip(edit season, seat) is some(report) { return report }
 
   @errands.clear()
@@ -81,7 +84,7 @@ fn Bot.follow_trip(edit self, edit season: Game, seat: Seat) -> Text? {
   var trial = season, report = ""
   loop {
     if @errands.is_empty() { return none }
-    action = if trip.purchase(trial.canyon, seat, @errands) is some((amount, owner)) {
+    action = if trip.purchase(trial.canyon, seat, @errands, @may_pay()) is some((amount, owner)) {
       :buy(amount, trial.canyon.carriers[owner].name)
     } else {
       @errands.remove(0)
@@ -92,7 +95,14 @@ fn Bot.follow_trip(edit self, edit season: Game, seat: Seat) -> Text? {
     if action.ends_turn() { break }
   }
 
-  if not trial.canyon.without_rivals(seat).can_get_home(0, season.turns_left() - 1) { return none }
+  turns = season.turns_left() - 1
+  is_in_time = if @may_pay() {
+    trial.canyon.can_get_home(seat, turns)
+  } else {
+    trial.canyon.without_rivals(seat).can_get_home(0, turns)
+  }
+
+  if not is_in_time { return none }
   season = trial
   report
 }

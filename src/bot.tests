@@ -213,10 +213,11 @@ fn wander(edit rng: random.Rng, edit season: Game, seat: Seat) {
   }
 }
 
-// Types every purchase, and goes by what the table is told and what the buyer is left with.
-fn least_ambush_cost(season: Game, seat: Seat) -> Int? {
+// Types every purchase, and returns the news of the cheapest that strand a rival who has more to
+// lose.
+fn cheapest_ambushes(season: Game, seat: Seat) -> List<Text> {
   carriers = season.canyon.carriers
-  var costs = List<Int>()
+  var found = List<(Int, Text)>()
   for seller in carriers.filter(owner => owner.store_at(carriers[seat].place).oats > 0) {
     for amount in 1..=12 {
       var after = copy season
@@ -225,12 +226,12 @@ fn least_ambush_cost(season: Game, seat: Seat) -> Int? {
       if carriers.any(
         rival => report.contains("STRANDED: {rival.name} ") and cost < rival.receipts
       ) {
-        costs.push(cost)
+        found.push((cost, report))
       }
     }
   }
 
-  costs.min()
+  found.filter(ambush => found.all(other => ambush.0 <= other.0)).map(ambush => ambush.1)
 }
 
 // Plays the bot's turn, and holds it to the rules by trying what a real mule could do.
@@ -245,15 +246,9 @@ fn Bot.take_checked_turn(edit self, edit season: Game, seat: Seat) {
     expect can_get_home(season.canyon, seat, everyone, turns - 1)
   }
 
-  ambush_cost = if @temper == :ruthless { least_ambush_cost(before, seat) } else { none }
-  if ambush_cost is some(cost) {
-    first = report.lines()[0]
-    expect first.starts_with(if cost == 0 { "p{seat} takes back " } else { "p{seat} pays " })
-    expect cost == 0 or first.contains(" {news.coins(cost)} for ")
-    expect report.lines()[1..]
-          .first_where(line => line.starts_with("STRANDED") or line.starts_with("p{seat} "))
-        is some(next)
-      and next.starts_with("STRANDED")
+  if @temper == :ruthless {
+    ambushes = cheapest_ambushes(before, seat)
+    expect ambushes.is_empty() or ambushes.any(purchase => report.starts_with(purchase))
   }
 
   if @temper == :fair and can_get_home(before.canyon, seat, [seat], turns) {
@@ -326,4 +321,28 @@ test "a bot whose feed is bought before it sets out stocks up again" {
   type_lines(edit season, ann, "buy 6 from cy")
   expect not bot.play_days(edit season, 27).any(report => report.contains(" pays "))
   expect season.canyon.carriers[cy].coins >= 60 + 70
+}
+
+test "a ruthless bot buys cheap feed to spare itself a supply trip, and a fair one doesn't" {
+  temper = each(Temper.all)
+  var bot = Bot(temper), season = season_after("go o,go f,store 6 at 1", "wait", 4)
+  report = bot.play_days(edit season, 11).join("")
+  expect report.contains("cy pays ann") == (temper == :ruthless)
+  expect season.canyon.carriers[cy].coins == if temper == :ruthless { 70 - 5 } else { 0 }
+}
+
+// A person who buys and stores at random, among the bots' stores, spoils many of their trips.
+test "at a table of any bots, none is stranded or late but by a rival's purchase" (seed: u32) {
+  var rng = random.new(seed)
+  names = List.filled_by(rng.between(2, 6), seat => "p{seat}")
+  var season = Game(names)
+  var bots = names.map(_ => if rng.chance(0.3) { none } else { Bot(Temper.all[rng.below(2)]) })
+  while season.turn is some(seat) {
+    if edit bots[seat] is some(bot) {
+      bot.take_checked_turn(edit season, seat)
+    } else {
+      _ = season.play(seat, :buy(rng.between(1, 2), none)) catch _ {}
+      wander(edit rng, edit season, seat)
+    }
+  }
 }

@@ -10,7 +10,7 @@ import ./trail { Place, climb_oats, descent_oats }
 data Trip { descent: List<Place>, sack_count: Size, is_supply: Bool = false }
 
 // What some trips would earn, and the trail once they're over.
-data Rehearsal { canyon: Canyon, profit: Int = 0, days: Int = 0 }
+data Rehearsal { canyon: Canyon, may_pay: Bool, profit: Int = 0, days: Int = 0 }
 
 // Each seat has its own first goal, so that no two bots play alike.
 const first_goals: List<List<Place>> = [
@@ -47,18 +47,19 @@ fn descents() -> List<List<Place>> {
 }
 
 // Returns the errands of the next trip for a bot at the rim, or none of them if no trip would pay.
-pub fn choose(season: Game, seat: Seat) -> List<Action> {
+// If `may_pay` is set, the trip can count on rivals' stores.
+pub fn choose(season: Game, seat: Seat, may_pay: Bool) -> List<Action> {
   goal = first_goals[seat]
-  trip = best_trip(season, seat, mail_trips.filter(mail => mail.descent == goal))
-    else best_trip(season, seat, mail_trips)
+  trip = best_trip(season, seat, may_pay, mail_trips.filter(mail => mail.descent == goal))
+    else best_trip(season, seat, may_pay, mail_trips)
     else return []
   trip.errands(season.canyon.carriers[seat])
 }
 
 // Finds the mail trip that earns the most a day, with or without a supply trip before it, and
 // returns whichever comes first.
-fn best_trip(season: Game, seat: Seat, candidates: [Trip]) -> Trip? {
-  start = Rehearsal { canyon: season.canyon }
+fn best_trip(season: Game, seat: Seat, may_pay: Bool, candidates: [Trip]) -> Trip? {
+  start = Rehearsal { canyon: season.canyon, may_pay }
   var beginnings: List<(Trip?, Rehearsal)> = [(none, start)]
   for supply in supply_trips {
     if start.after(supply, season, seat) is some(stocked) { beginnings.push((supply, stocked)) }
@@ -110,7 +111,7 @@ fn Rehearsal.after(self, trip: Trip, season: Game, seat: Seat) -> Rehearsal? {
   var canyon = @canyon
   {
     for at, errand in errands {
-      while purchase(canyon, seat, errands[at..]) is some((amount, owner)) {
+      while purchase(canyon, seat, errands[at..], @may_pay) is some((amount, owner)) {
         _ = canyon.buy(seat, owner, amount)
       }
 
@@ -127,21 +128,33 @@ fn Rehearsal.after(self, trip: Trip, season: Game, seat: Seat) -> Rehearsal? {
   }
 
   profit = canyon.carriers[seat].coins - season.canyon.carriers[seat].coins
-  Rehearsal { canyon, profit, days }
+  Rehearsal { canyon, may_pay: @may_pay, profit, days }
 }
 
 // What to buy before the first of these errands, and from whom. Just before a step, a bot takes
-// back as many of its oats as the rest of the trip needs.
-pub fn purchase(canyon: Canyon, seat: Seat, errands: [Action]) -> (Amount, Seat)? {
+// back as many of its oats as the rest of the trip needs. If it may pay, it also buys what its
+// stores further on would leave it short of.
+pub fn purchase(canyon: Canyon, seat: Seat, errands: [Action], may_pay: Bool) -> (Amount, Seat)? {
   if errands.first() is not some(:go(_, _)) { return none }
 
   mule = canyon.carriers[seat]
-  var place = mule.place, short = -mule.oats
+  var place = mule.place, short = -mule.oats, ahead = List<Place>()
   for errand in errands {
     :go(to, _) = errand else continue
     short += if to.depth < place.depth { climb_oats } else { descent_oats }
+    ahead.push_unique(to)
     place = to
   }
 
-  (try Amount.of(min(mule.store_at(mule.place).oats, min(short, mule.room()))), seat)
+  var owner = seat
+  if may_pay and mule.store_at(mule.place).oats == 0 {
+    short -= ahead.sum(later => mule.store_at(later).oats)
+    owner = try canyon.carriers.find_min_by(seller => {
+      store = seller.store_at(mule.place)
+      (store.oats == 0, store.price)
+    })
+  }
+
+  for_sale = canyon.carriers[owner].store_at(mule.place).oats
+  (try Amount.of(min(for_sale, min(short, mule.room()))), owner)
 }
