@@ -1,6 +1,6 @@
 # Oats for the Canyon
 
-Rival mail carriers lead mules down a canyon, and each mule eats from the same load that carries the mail. One load won't get you to the bottom and back, so you leave feed along the trail, where anyone may buy it. This is a TCP server for tables of one to six players.
+Rival mail carriers lead mules down a canyon, and each mule eats from the same load that carries the mail. One load won't get you to the bottom and back, so you leave feed along the trail, where anyone may buy it. This is a TCP server for tables of one to six players, who may be people or bots.
 
 ## Running it
 
@@ -25,8 +25,8 @@ There are no accounts or passwords. One person with two seats can hand themselve
                      \    /
           5          bottom             pays 60, or 70 if you're first
 
-- The most coins after 30 days wins. Each day you may `go` one step, `deliver`, `store` oats at a price of 1 to 10, or `wait`. With rivals at the table, a turn is skipped after two minutes.
-- If two of your turns run out with no line from you in between, you're *away*. While someone at the table isn't, your turns are skipped within two seconds, as a `wait`. If everyone is away, turns last two minutes, and someone alone is never skipped.
+- The most coins after 30 days wins. Each day you may `go` one step, `deliver`, `store` oats at a price of 1 to 10, or `wait`. With other people at the table, a turn is skipped after two minutes.
+- If two of your turns run out with no line from you in between, you're *away*. While a person at the table isn't, your turns are skipped within two seconds, as a `wait`. If every person is away, turns last two minutes, and the only person at a table is never skipped.
 - Type anything but a blank line to be back, though that restarts no turn's clock. While away you keep your seat, mule, stores and score, but an hour of silence still closes your connection. A season begins with nobody away.
 - A mule carries 12. Each sack that you `pack` weighs 2, and the rest is filled with free oats as you leave the rim. A step down eats 1, and a step up eats 2.
 - You have one sack for each place. Delivering it earns a receipt, which becomes coins at the rim. Everyone who delivers on the day of a place's first mail counts as first.
@@ -60,6 +60,21 @@ To try it alone, paste these lines. They stock the spring, and then use that fee
     go rim
 
 A rival who bought one of those oats while you were at the bottom would leave you stranded.
+
+## Bots
+
+A bot is a carrier that the server plays. To start a season against one, type:
+
+    join ann
+    bot cy
+    start
+
+- Between seasons, anyone seated can type `bot NAME`, `bot NAME ruthless` or `dismiss NAME`. A bot takes one of the six seats, stays for later seasons, and can win. The table and its bots go when the last person leaves.
+- Bots make only moves that you could type. They move at once, so you can paste lines ahead, and they don't count for the clock.
+- They stock the trail at 10 coins an oat, and race you for first deliveries. Left alone, one earns about 140 coins.
+- A *fair* bot relies on its own oats, and takes them back even if you're counting on them. It buys yours only when someone has bought its feed, and what's left can't get it home in time.
+- A *ruthless* bot also buys from anyone when that suits its trip. If one purchase would strand a rival for less than their receipts, it begins its turn with the cheapest such purchase.
+- A bot never strands itself or leaves itself too few days, but your purchase can. It then gets home on anyone's feed if it can, abandoning sacks as needed. If it's stranded, it waits three turns and calls for a tow on the fourth, unless that's after day 25.
 
 ## What's proved
 
@@ -115,6 +130,7 @@ It isn't proved that a call ends or doesn't panic. Indexes and arithmetic that a
 | route, proofs/route | the searches for a way home and for one that fits the load, and why they miss none |
 | canyon | mules, stores and coins |
 | game, game_rules | turns, warnings and the winner, and the rules that they're proved to follow |
+| bot, trip, homeward | a bot's turn, the trips that it chooses among, and how it gets home when one is spoiled |
 | command, news, view | what players type and read |
 | party, lobby | one table's players, and all tables and outboxes |
 | talk, main | one connection, and the listener |

@@ -28,6 +28,9 @@ test "a visitor can read the rules and the commands" with scenarios {
     expect send("ann", "rules\n").contains("Have the most coins after 30 days.")
     expect send("ann", "rules\n").contains("you're away")
     expect send("ann", "help\n").starts_with("join NAME [TABLE]")
+    expect send("ann", "rules\n").contains("A ruthless one")
+    expect send("ann", "help\n").contains("\ndismiss NAME")
+    expect receive("bob").contains("\"bot NAME\"")
   })
 }
 

@@ -27,11 +27,14 @@ pub const welcome = """
   OATS FOR THE CANYON
   Your mule eats from the same load that carries the mail.
   Type "join NAME" to play, "rules" to learn how, or "help" for the commands.
+  No rival? Once you're seated, "bot NAME" adds one that the server plays.
 
   """
 
 pub const help = """
   join NAME [TABLE]     sit down; name a table to play only with your friends
+  bot NAME [ruthless]   between seasons, seat a rival that the server plays
+  dismiss NAME          between seasons, remove a bot
   start                 begin the season with whoever is seated, even alone
   look, map, rules      the state of play, the trail, and how to play
   leave, quit           give up your seat, or that and hang up
@@ -62,10 +65,13 @@ pub fn rules() -> Text {
             but anyone passing may buy them first, even on credit, and pays you.
     DANGER  With no route home you're stranded. Wait for someone to leave feed,
             or lose your receipts and {coins(rescue_fee)} for a tow from the ranger.
-    AWAY    With rivals at the table, a turn lasts two minutes. If two of yours run
-            out with no line from you in between, you're away. Your turns are then
-            skipped at once, as a wait, unless everyone else is away too. You
+    AWAY    With other people at the table, a turn lasts two minutes. If two of
+            yours run out with no line from you in between, you're away. Your turns
+            are then skipped at once, as a wait, unless every person is away. You
             keep your seat, mule, stores and score. Type anything to be back.
+    BOTS    A bot plays by these rules, moves at once, and can win. A fair bot buys
+            your oats only if its own can't get it home in time. A ruthless one buys
+            what it likes, and strands you if that costs less than your receipts.
 
     """
 }

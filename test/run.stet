@@ -1,5 +1,5 @@
-// Plays whole seasons at many full tables at once, on the built server and real sockets. Its path
-// is in PROGRAM, and a free port is in PORT.
+// Plays whole seasons at many full tables at once, and then against five bots, on the built server
+// and real sockets. Its path is in PROGRAM, and a free port is in PORT.
 import exec
 import net
 import settings
@@ -37,6 +37,26 @@ fn play_season(port: net.Port, table_number: Int, name: Str) {
   panic("the server hung up")
 }
 
+// Each day's five turns have to come in under half a second.
+fn play_bots(port: net.Port, temper: Str) {
+  connection = net.connect("127.0.0.1", port)
+  connection.add("join ann bots{temper}\n".bytes)
+  for bot in 1..players_per_table { connection.add("bot b{bot} {temper}\n".bytes) }
+  connection.add("start\n".bytes)
+  var lines = streams.LineReader(1024), day = 0, sent = Clock.monotonic()
+  while connection.next_line(edit lines) {
+    line = lines.line().utf8_lossy()
+    if not line.contains("your turn, ann.") and not line.starts_with("Snow closes") { continue }
+    if Clock.monotonic() - sent >= 500ms { panic("the bots held up the table") }
+    if day == 30 { return }
+    sent = Clock.monotonic()
+    connection.add("wait\n".bytes)
+    day += 1
+  }
+
+  panic("the server hung up")
+}
+
 fn main() {
   program = Env.get("PROGRAM") else panic("PROGRAM isn't set")
   port = settings.port("PORT") else panic("PORT isn't set")
@@ -49,6 +69,10 @@ fn main() {
   _ = tasks.limit_waits(50s, () => tasks.map_index(player_count, max_tasks: player_count, i => {
     play_season(port, i / players_per_table, "p{i % players_per_table}")
   }))
+
+  tasks.limit_waits(20s, () => {
+    for temper in ["", "ruthless"] { play_bots(port, temper) }
+  })
 
   // On Windows, :term is a kill.
   stopped = exec.stop(server, :term, 10s)
