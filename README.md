@@ -103,8 +103,16 @@ These hold for every call that returns.
 **Turns**
 - A client's move is accepted exactly when it's their turn and the rules in src/game_rules.stet allow it. It does what they asked and leaves rivals' mules alone, and a refused move changes nothing.
 - A whole move passes the turn to the next carrier who is still playing, and so does leaving on your turn. The season lasts 30 days, unless everyone leaves.
-- The turn is always that of someone at the table. Only passing it on restarts its clock, and a check of the clock skips it exactly when it has kept a rival waiting for two minutes, or its player is away and someone else at the table isn't. A skip is a `wait`, and unseats nobody.
-- A player is away exactly when two of their turns have run out in one season, and the table hasn't heard from them since the first. A new season clears that. Hearing from them changes nothing else.
+- Between one command and the next, the turn is always that of a person at the table. Bots' turns pass over no person's, and leave people's mules alone. Only passing it on restarts its clock, and a check of the clock skips it exactly when it has kept another person waiting for two minutes, or its player is away and another person at the table isn't. A skip is a `wait`, and unseats nobody.
+- A player is away exactly when two of their turns have run out in one season, and the table hasn't heard from them since the first. A new season clears that. Hearing from them changes nothing else. A bot is never away.
+
+**Bots**
+- A bot is seated or dismissed only between seasons, and a person is never dismissed. The season and the bots go when the last person leaves.
+- A bot's moves go through the same rules as a person's, and none that it makes is refused. It tries a trip's moves on a copy of the game first.
+- A bot's own turn never strands it. If it could get home by day 30 with the feed on the trail, it still can after its turn.
+- If a fair bot could get home by then on its own oats, it still can after its turn. It buys a rival's only at a moment when it can't.
+- A ruthless bot's search finds a purchase that strands a rival who is still playing, for less than their receipts, exactly when there is one, and finds the cheapest. That it then begins its turn with it is only tested.
+- A stranded bot stays where it is for three turns in a row, and is towed on the fourth, unless that's after day 25.
 
 ### Where the proofs stop
 
@@ -116,21 +124,24 @@ The rest is only tested:
 - warning again when a shortfall changes, and the warnings of the season's end
 - joining and starting, who hears what, and giving up a seat when a connection ends
 - that the table hears of every line that isn't blank, and is told who is away or back
+- what bots earn, that no two play alike, and that five of them move in under half a second
 - that the clocks are checked every second, and the limits on a connection
 - that the prompt says how much to buy, when buying all that fits would spoil the way home
 - that a real mule's own purchases and steps follow the way home with that many sacks gone, and no way as short with fewer, which the proof works out on a model of one
 
-It isn't proved that a call ends or doesn't panic. Indexes and arithmetic that aren't proved safe are checked at run time, as are that a seat exists and that a client sits down only once. A failure there ends only that connection, or that attempt to skip a turn.
+It isn't proved that a call ends or doesn't panic. Indexes and arithmetic that aren't proved safe are checked at run time, as are that a seat exists and that a client sits down only once. A failure there ends only that connection, or that attempt to skip a turn. That goes for a bot's turn too, which is part of the line or the skip before it.
 
 ## The code
 
 | In src/ | Holds |
 |-|-|
 | trail | the map, and what steps eat and mail pays |
-| route, proofs/route | the searches for a way home and for one that fits the load, and why they miss none |
+| route, proofs/ | the searches for a way home and for one that fits the load, why they miss none, and what keeps a way home in time |
 | canyon | mules, stores and coins |
 | game, game_rules | turns, warnings and the winner, and the rules that they're proved to follow |
-| bot, trip, homeward | a bot's turn, the trips that it chooses among, and how it gets home when one is spoiled |
+| bot, bot_rules | a bot's turn, and the rules that it's proved to follow |
+| trip, homeward | the trips that a bot chooses among, and how it gets home when one is spoiled |
 | command, news, view | what players type and read |
-| party, lobby | one table's players, and all tables and outboxes |
+| party, party_rules | one table's players and clock, and the rules that they're proved to follow |
+| lobby | all tables and outboxes |
 | talk, main | one connection, and the listener |

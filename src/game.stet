@@ -97,6 +97,14 @@ pub fn Game.play(edit self, seat: Seat, action: Action) -> List<Event> {
     }
   }
 
+  claim if succeeds {
+    match action {
+      :buy(amount, _) => @canyon.feed() == (old @canyon).feed_less(before[seat].place, amount)
+      :store(_, _) => true
+      else => @canyon.feed() == (old @canyon).feed()
+    }
+  }
+
   claim every rival in 0..before.size {
     rival == seat or is_same_mule(@canyon.carriers[rival], before[rival])
   }
@@ -273,6 +281,7 @@ pub fn Game.retire(edit self, seat: Seat) {
     @playing.has(player) == (player != seat and (old @playing).has(player))
   }
 
+  claim @playing == (old @playing).filter(player => player != seat)
   claim if old @turn == seat {
     @has_passed_turn(seat, old @day)
   } else {

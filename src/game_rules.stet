@@ -16,6 +16,12 @@ pub spec fn Game.has_passed_turn(self, seat: Seat, day: Int) -> Bool {
   }
 }
 
+pub spec fn Game.has_unique_names(self) -> Bool {
+  every later in 0..@canyon.carriers.size {
+    every at in 0..later { @canyon.carriers[at].name != @canyon.carriers[later].name }
+  }
+}
+
 // What a carrier may do on their turn.
 pub spec fn is_allowed(canyon: Canyon, seat: Seat, action: Action) -> Bool {
   carriers = canyon.carriers

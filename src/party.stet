@@ -1,4 +1,6 @@
 // The players at one table, and their season if it has begun. Methods return what to tell whom.
+part party_rules
+
 import ./bot { Bot, Temper }
 import ./canyon { Seat }
 import ./game { Action, Game }
@@ -52,7 +54,11 @@ pub type Party {
       season.canyon.carriers.get(player.seat) is some(carrier) and carrier.name == player.name
     }
   }
-  // A season that's over is cleared at once, so that the table can start another.
+  claim if @season is some(season) { season.has_unique_names() }
+  // A bot is never away.
+  claim every player in @players { player.is_person() or player.missed_turns == 0 }
+  // The turn never rests with a bot, and a season that's over is cleared at once, so that the table
+  // can start another.
   claim every pub method {
     if not (old self).is_stalled() { not @is_stalled() }
   }
@@ -62,38 +68,6 @@ pub type Party {
       player.missed_turns == (old self).missed_turns_of(player.client())
     }
   }
-
-// A newcomer has missed none, and nor has a bot.
-spec fn Party.missed_turns_of(self, client: ClientId?) -> Int {
-  if client is none { return 0 }
-  @players.first_where(player => player.client() == client)?.missed_turns else 0
-}
-
-spec fn Party.is_stalled(self) -> Bool { @season is some(season) and season.turn is none }
-
-spec fn Party.has_turn(self, client: ClientId?) -> Bool {
-  @season is some(season)
-    and any player in @players { player.client() == client and season.turn == player.seat }
-}
-
-// The next player has the turn and a fresh clock, or else nobody has a turn left.
-spec fn Party.has_moved_on(self, before: Party, now: MonotonicTime) -> Bool {
-  was = before.season else return false
-  seat = was.turn else return false
-  if @season is some(season) {
-    season.has_passed_turn(seat, was.day) and @turn_began == now
-  } else {
-    @players.is_empty()
-      or (was.day == game.season_days and every other in was.playing { other <= seat })
-  }
-}
-
-// The same player has the turn, and their clock is still running.
-spec fn Party.has_same_turn(self, before: Party) -> Bool {
-  @turn_began == before.turn_began
-    and @season?.turn == before.season?.turn
-    and @season?.day == before.season?.day
-}
 
 pub fn Party.new() -> Party {
   claim result.season is none
@@ -145,6 +119,16 @@ pub fn Party.join(edit self, client: ClientId, name: Str) -> List<Message> {
 }
 
 pub fn Party.seat_bot(edit self, name: Str, temper: Temper) -> List<Message> {
+  claim succeeds
+    == (old @season is none
+      and old @players.size < max_players
+      and not any player in old @players { player.name == name })
+  claim if succeeds {
+    @players == old @players + [Player { controller: :bot(Bot(temper)), name }]
+  } else {
+    identical(self, old self)
+  }
+
   if @season is not none {
     fail Refused { text: "Bots can only sit down between seasons.\n" }
   }
@@ -154,6 +138,10 @@ pub fn Party.seat_bot(edit self, name: Str, temper: Temper) -> List<Message> {
 }
 
 fn Party.sit_down(edit self, newcomer: Player) -> List<Message> {
+  proved require @season is none and @players.size < max_players and newcomer.missed_turns == 0
+  proved require not newcomer.is_person()
+    or not any player in @players { player.client() == newcomer.client() }
+
   if @players.any(player => player.name == newcomer.name) {
     fail Refused { text: "Someone at that table has that name.\n" }
   }
@@ -163,6 +151,18 @@ fn Party.sit_down(edit self, newcomer: Player) -> List<Message> {
 }
 
 pub fn Party.dismiss(edit self, name: Str) -> List<Message> {
+  // Only a bot can be dismissed, and only between seasons.
+  claim succeeds
+    == (old @season is none
+      and any player in old @players { player.name == name and not player.is_person() })
+  claim if succeeds {
+    every player: Player {
+      @players.has(player) == ((old @players).has(player) and player.name != name)
+    }
+  } else {
+    identical(self, old self)
+  }
+
   if @season is not none {
     fail Refused { text: "Bots can only be dismissed between seasons.\n" }
   }
@@ -174,6 +174,7 @@ pub fn Party.dismiss(edit self, name: Str) -> List<Message> {
 }
 
 pub fn Party.start(edit self, now: MonotonicTime) -> List<Message> {
+  require not @is_empty()
   claim succeeds == (old @season is none)
   claim if succeeds { @turn_began == now } else { identical(self, old self) }
 
@@ -208,6 +209,27 @@ pub fn Party.act(edit self, client: ClientId, action: Action, now: MonotonicTime
       and was.turn is some(mover)
       and game.is_allowed(was.canyon, mover, action))
 
+  // That move is made once, at this table, and only bots move after it.
+  claim before Party.make_move(given, _, made) { made == action and identical(given, old self) }
+  claim if succeeds { Party.make_move.calls.size == 1 }
+  claim every Party.make_move(moved, _, _) returned _ {
+    if @season is some(kept) {
+      moved.season is some(played) and @have_only_bots_moved(played, kept)
+    }
+  }
+
+  // Neither a refusal nor a free action buys any time.
+  claim if fails { identical(self, old self) }
+  claim if succeeds {
+    if action.ends_turn() { @has_moved_on(old self, now) } else { @has_same_turn(old self) }
+  }
+
+  var messages = @make_move(client, action)
+  if action.ends_turn() { messages.append(@begin_turn(now)) }
+  messages
+}
+
+fn Party.make_move(edit self, client: ClientId, action: Action) -> List<Message> {
   // The game is given that move, once.
   claim before Game.play(_, _, played) { played == action }
   claim if succeeds { Game.play.calls.size == 1 }
@@ -216,12 +238,6 @@ pub fn Party.act(edit self, client: ClientId, action: Action, now: MonotonicTime
   claim before Game.play(given, _, _) { old @season is some(was) and identical(given, was) }
   claim every Game.play(played, _, _) returned _ {
     if @season is some(kept) { identical(kept, played) }
-  }
-
-  // Neither a refusal nor a free action buys any time.
-  claim if fails { identical(self, old self) }
-  claim if succeeds {
-    if action.ends_turn() { @has_moved_on(old self, now) } else { @has_same_turn(old self) }
   }
 
   seat = @player(client).seat
@@ -235,34 +251,69 @@ pub fn Party.act(edit self, client: ClientId, action: Action, now: MonotonicTime
     fail Refused { text }
   }
 
-  var messages = @tell_all(news.report(events, season))
-  if action.ends_turn() { messages.append(@begin_turn(now)) }
-  messages
+  @tell_all(news.report(events, season))
 }
 
 pub fn Party.leave(edit self, client: ClientId, now: MonotonicTime) -> List<Message> {
   claim every player in @players { player.client() != client }
-  claim every player in old @players { player.client() == client or @players.has(player) }
 
-  // Every mule, store and coin stays where it is.
-  claim if @season is some(kept) { old @season is some(was) and kept.canyon == was.canyon }
+  // Everyone else stays, unless they're all bots. Then the season goes too.
+  spec is_last = every player in old @players {
+    not player.is_person() or player.client() == client
+  }
+
+  claim if is_last {
+    @players.is_empty() and @season is none
+  } else {
+    every was in old @players {
+      was.client() == client or any player in @players { player.is_same_as(was) }
+    }
+  }
+
+  // Every mule, store and coin stays where it is, unless the turn passes at a table with bots.
+  claim if @season is some(kept) {
+    old @season is some(was)
+      and @keeps_other_mules(was, kept)
+      and (kept.canyon == was.canyon
+        or ((old self).has_turn(client) and any player in @players { not player.is_person() }))
+  }
 
   // A player who leaves on their turn passes it on, and anyone else leaves it where it is.
+  // The last person always has the turn, since a table is never stalled.
   claim if (old self).has_turn(client) {
     @has_moved_on(old self, now)
-  } else {
+  } else if not (is_last and (old self).is_stalled()) {
     @has_same_turn(old self)
   }
 
   leaver = @player(client)
   var messages = @tell_all("{leaver.name} leaves the table.\n")
-  @players.retain(player => player.client() != client)
-  if @is_empty() { self = Party() }  // The bots don't play on by themselves.
+  if not @players.any(player => player.is_person() and player.client() != client) {
+    // The bots don't play on by themselves.
+    @season = none
+    @players.clear()
+    return messages
+  }
 
+  prove if @season is some(was) {
+    @players.filter(player => player.client() != client).map(player => player.seat)
+      == was.playing.filter(seat => seat != leaver.seat)
+  } by {
+    prove every player in @players { (player.client() == client) == (player.seat == leaver.seat) }
+    seats_without(@players, client, leaver.seat)
+  }
+
+  @players.retain(player => player.client() != client)
   edit season = @season else return messages
   had_turn = season.turn == leaver.seat
   season.retire(leaver.seat)
-  if had_turn { messages.append(@begin_turn(now)) }
+  if had_turn {
+    spec day = (old @season)?.day else 0
+    prove every player in @players { season.playing.has(player.seat) }
+    prove @has_passed_no_person(day, leaver.seat + 1, season)
+    messages.append(@begin_turn(now))
+  }
+
   messages
 }
 
@@ -301,13 +352,14 @@ pub fn Party.is_overdue(self, now: MonotonicTime) -> Bool { @is_out_of_time(now)
 
 pub fn Party.skip_turn_if_overdue(edit self, now: MonotonicTime) -> List<Message> {
   // A turn is skipped exactly when it has kept a rival waiting for two minutes, or else its player
-  // is away and someone else at the table isn't.
-  spec has_run_out =
-    old @season is not none and old @players.size > 1 and now - old @turn_began >= 2m
+  // is away and another person at the table isn't. Bots don't count.
+  spec has_run_out = old @season is not none
+    and (old @players).count(player => player.is_person()) > 1
+    and now - old @turn_began >= 2m
   spec may_skip_early = any mover in old @players {
-    (old self).has_turn(mover.client())
-      and mover.missed_turns >= 2
-      and any other in old @players { other.client() != mover.client() and other.missed_turns < 2 }
+    (old self).has_turn(mover.client()) and mover.missed_turns >= 2 and any other in old @players {
+      other.is_person() and other.client() != mover.client() and other.missed_turns < 2
+    }
   }
 
   claim if has_run_out or may_skip_early {
@@ -352,9 +404,15 @@ fn Party.player_to_move(self) -> Player? {
 
 // Plays the turns of the bots who come before the next person, and returns the news of them.
 fn Party.play_bots(edit self) -> Text {
+  proved require any player in @players { player.is_person() }
+  claim @has_played_bots(old self)
+  claim not @is_bot_at(@season?.turn)
+
   edit season = @season else panic("turns are only taken during a season")
   var report = ""
   while season.turn is some(seat) {
+    invariant @has_played_bots(old self)
+
     at = @players.find_where(player => player.seat == seat) else panic("whoever leaves is retired")
     edit mover = @players[at]
     :bot(brain) = edit mover.controller else break
@@ -366,6 +424,27 @@ fn Party.play_bots(edit self) -> Text {
 
 // Lets the bots move, and then prompts the next person, or else ends the season.
 fn Party.begin_turn(edit self, now: MonotonicTime) -> List<Message> {
+  proved require any player in @players { player.is_person() }
+  claim not @is_stalled()
+  claim @players.size == (old @players).size
+  claim every was in old @players {
+    any player in @players { player.is_same_as(was) }
+  }
+
+  claim every player in @players {
+    any was in old @players { player.is_same_as(was) }
+  }
+
+  claim old @season is some(was)
+    and if @season is some(kept) {
+      @turn_began == now
+        and @have_only_bots_moved(was, kept)
+        and was.turn is some(first)
+        and @has_passed_no_person(was.day, first, kept)
+    } else if was.turn is some(first) {
+      was.day == game.season_days and @has_no_person_from(first)
+    }
+
   report = @play_bots()
   moves = if report == "" { [] } else { @tell_all(report) }
   season = @season else panic("turns are only taken during a season")

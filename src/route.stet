@@ -1,5 +1,5 @@
 // Finds a mule's way home, using the feed on the trail.
-part proofs/route
+part proofs/route, proofs/in_time
 
 import ./trail { Place, climb_oats, place_count, step_oats }
 
@@ -36,6 +36,13 @@ pub spec fn Route.leg_count(self) -> Int {
 pub spec fn takes_at_least(place: Place, oats: Int, feed: [Int], steps: Int) -> Bool {
   every route: Route {
     if gets_home(place, oats, feed, route) { route.leg_count() >= steps }
+  }
+}
+
+// Some route home has at most that many legs.
+pub spec fn is_in_time(place: Place, oats: Int, feed: [Int], turns: Int) -> Bool {
+  any route: Route {
+    gets_home(place, oats, feed, route) and route.leg_count() <= turns
   }
 }
 
@@ -177,7 +184,7 @@ pub fn legs_home(start: Position, max_oats: Int, max_steps: Int) -> List<Leg>? {
   for bought in reverse 0..min(start.feed[Int(start.place)], max_oats - start.oats) + 1 {
     for index, to in Place.all {
       invariant every legs: [Leg] {
-        if is_in_time(start, legs, max_oats, max_steps) {
+        if is_short_enough(start, legs, max_oats, max_steps) {
           legs[0].bought < bought or (legs[0].bought == bought and Int(legs[0].to) >= index)
         }
       }

@@ -49,6 +49,8 @@ fn descents() -> List<List<Place>> {
 // Returns the errands of the next trip for a bot at the rim, or none of them if no trip would pay.
 // If `may_pay` is set, the trip can count on rivals' stores.
 pub fn choose(season: Game, seat: Seat, may_pay: Bool) -> List<Action> {
+  claim every errand in result { errand is not :buy(_, _) }
+
   goal = first_goals[seat]
   trip = best_trip(season, seat, may_pay, mail_trips.filter(mail => mail.descent == goal))
     else best_trip(season, seat, may_pay, mail_trips)
@@ -85,6 +87,8 @@ fn Trip.end(self) -> Place { @descent[@descent.size - 1] }
 
 // All that the trip does, apart from picking up oats.
 fn Trip.errands(self, carrier: Carrier) -> List<Action> {
+  claim every errand in result { errand is not :buy(_, _) }
+
   sacks = @descent.last_items(@sack_count).filter(place => not carrier.closed.has(place))
   var errands: List<Action> = [:pack(sacks)]
   for place in @descent {
@@ -135,6 +139,10 @@ fn Rehearsal.after(self, trip: Trip, season: Game, seat: Seat) -> Rehearsal? {
 // back as many of its oats as the rest of the trip needs. If it may pay, it also buys what its
 // stores further on would leave it short of.
 pub fn purchase(canyon: Canyon, seat: Seat, errands: [Action], may_pay: Bool) -> (Amount, Seat)? {
+  require seat < canyon.carriers.size
+  spec buyer = canyon.carriers[seat]
+  claim may_pay or result is none or buyer.stores[Int(buyer.place)].oats > 0
+
   if errands.first() is not some(:go(_, _)) { return none }
 
   mule = canyon.carriers[seat]

@@ -247,7 +247,7 @@ proof fn follows_a_climb(
   )
 }
 
-spec fn is_in_time(start: Position, legs: [Leg], max_oats: Int, max_steps: Int) -> Bool {
+spec fn is_short_enough(start: Position, legs: [Leg], max_oats: Int, max_steps: Int) -> Bool {
   0 < legs.size <= max_steps and walks_home(start.place, start.oats, start.feed, legs, max_oats)
 }
 
