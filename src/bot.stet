@@ -83,11 +83,6 @@ fn cheapest_ambush(season: Game, seat: Seat) -> Ambush? {
 
   var best: Ambush? = none
   for amount in 1..mule.room() + 1 {
-    invariant if best is some(known) {
-      is_ambush(season, seat, known.owner, known.amount)
-        and known.cost == cost_to(season, seat, known.owner, known.amount)
-    }
-
     invariant every other: Seat, fewer: Amount {
       fewer >= amount or is_no_dearer(best, season, seat, other, fewer)
     }

@@ -94,7 +94,6 @@ pub proof fn own_oats_are_feed(canyon: Canyon, seat: Seat) {
     }
   }
 
-  prove every at in 0..place_count { mule.own_feed()[at] <= canyon.feed()[at] }
   prove every place: trail.Place, oats: Int, turns: Int {
     if route.is_in_time(place, oats, mule.own_feed(), turns) {
       route.is_in_time(place, oats, canyon.feed(), turns)

@@ -16,7 +16,6 @@ pub proof fn legs_are_in_time(place: Place, oats: Int, feed: [Int], legs: [Leg],
   eaten = step_oats(place, leg.to) else return
   stored = feed.get(Int(place)) else return
   left = feed.with_item_at(Int(place), stored - leg.bought)
-  prove if leg.bought == 0 { left == feed }
   legs_are_in_time(leg.to, oats + leg.bought - eaten, left, legs[1..], max_oats)
   prove every rest: Route {
     if gets_home(leg.to, oats + leg.bought - eaten, left, rest) {
