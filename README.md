@@ -102,7 +102,7 @@ These hold for every call that returns.
 
 **Turns**
 - A client's move is accepted exactly when it's their turn and the rules in src/game_rules.stet allow it. It does what they asked and leaves rivals' mules alone, and a refused move changes nothing.
-- A whole move passes the turn to the next carrier who is still playing, and so does leaving on your turn. The season lasts 30 days, unless everyone leaves.
+- A whole move passes the turn to the next carrier who is still playing, and so does leaving on your turn. The season lasts 30 days, unless every person leaves.
 - Between one command and the next, the turn is always that of a person at the table. Bots' turns pass over no person's, and leave people's mules alone. Only passing it on restarts its clock, and a check of the clock skips it exactly when it has kept another person waiting for two minutes, or its player is away and another person at the table isn't. A skip is a `wait`, and unseats nobody.
 - A player is away exactly when two of their turns have run out in one season, and the table hasn't heard from them since the first. A new season clears that. Hearing from them changes nothing else. A bot is never away.
 

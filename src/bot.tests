@@ -346,3 +346,11 @@ test "at a table of any bots, none is stranded or late but by a rival's purchase
     }
   }
 }
+
+test "a bot begins a season afresh, however its last one ended" {
+  var bot = Bot(each(Temper.all)), season = stranded_on(23)
+  _ = bot.play_days(edit season, 8)
+  var next = Game(["ann", "cy"])
+  _ = bot.play_days(edit next, 30)
+  expect next.canyon.carriers[cy].coins >= 110
+}

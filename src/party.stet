@@ -187,7 +187,6 @@ pub fn Party.start(edit self, now: MonotonicTime) -> List<Message> {
   for seat in 0..@players.size {
     @players[seat].seat = seat
     @players[seat].missed_turns = 0
-    if edit @players[seat].controller is :bot(brain) { brain = Bot(brain.temper) }
   }
 
   names = @players.map(player => player.name)
