@@ -2,7 +2,7 @@
 import ./canyon { Amount, Canyon, Carrier, Plan, Seat, sack_weight }
 import ./game { Action, Game }
 import ./route { Leg }
-import ./trail { place_count }
+import ./trail
 
 // A way home, and a first leg that does as well as its own but may buy less.
 data Way { plan: Plan, thriftiest: Leg }
