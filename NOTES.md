@@ -1,14 +1,14 @@
 # Notes
 
 ## Open questions about the spec
-None.
+Should a reward be able to make a place pay as much as a deeper one? The ticket for rewards allows 0 to 30 coins at any place, but SPEC.md pays most for the deepest deliveries, and the ticket doesn't lift rule 5. So the rule stands, and just the rewards that would break it are refused. With no other rewards, that allows up to 2 coins at depth 1, 4 at depth 2, 9 at depth 3, 17 at depth 4 and 30 at the bottom. If every reward up to 30 should be accepted, rule 5 has to speak of pay before rewards.
 
 ## Rules that must always hold
 1. Every oat issued is on a mule, in a store or eaten.
 2. My mule never carries more than its load, counting oats and mail together.
 3. I'm called stranded only when no route home works with the feed now on the trail.
 4. Whoever buys from my store pays me my price for every oat.
-5. A deeper delivery always pays more than a shallower one.
+5. A deeper delivery always pays more than a shallower one, counting rewards, whoever was first.
 6. Nobody moves on my turn, and nobody can hold up the game by leaving or going silent.
 7. My coins change only by a purchase, by cashing receipts or by a tow, and only I set my prices.
 8. Oats are issued only as I leave the rim, and a step eats just what its path does.
@@ -19,6 +19,9 @@ None.
 13. A bot plays by my rules. It never makes a move that I'd be refused, and never holds up the table.
 14. A bot is stranded, or too late to cash its receipts, only through someone else's purchase.
 15. A fair bot buys my oats only when its own can't get it home in time.
+16. My delivery pays just what `look` showed for that place at that moment.
+17. Rewards never change during a season.
+18. A table with no rewards plays just as it would if there were no such thing.
 
 ## Other rules that a player would notice
 - A buyer may go into debt. The owner is paid in full at once, and keeps the payment even if the debt is never made good.
@@ -52,3 +55,8 @@ None.
 - A ruthless bot may buy from anyone. As its turn begins, it makes the cheapest single purchase that strands a rival who is still playing and costs less than that rival's receipts. Its own oats cost nothing. Between equal costs it takes the fewest oats, and then the earlier seat's. It abandons no sack to make room for them, and other bots are rivals too.
 - A bot that has lost its feed goes home if the feed on the trail and the days left allow it, whatever that costs. It buys from anyone and abandons sacks as needed. If it has a way home but no time for it, it waits.
 - A stranded bot waits for three turns in a row, and calls for a tow on the fourth. After day 25 it goes on waiting.
+- Between seasons, anyone seated can set a reward of 0 to 30 coins at any place but the rim. It's added to the receipt of every delivery there. Rewards stay for the table's later seasons, and go with the table.
+- A reward is refused if first mail at some place would then pay as much as later mail at a deeper one, and the refusal names two such places. That goes for lowering or removing a reward too, so raise the deeper places first, and lower them last.
+- `reward rim 0` is refused like any reward there. Setting a reward to what it already is, even 0, is accepted and announced.
+- The map's line of rewards is never wrapped, and someone who isn't seated sees none.
+- Bots count rewards in what a trip would earn. A bot's first goal still depends only on its seat.
