@@ -136,6 +136,7 @@ It isn't proved that a call ends or doesn't panic. Indexes and arithmetic that a
 | In src/ | Holds |
 |-|-|
 | trail | the map, and what steps eat and mail pays |
+| rewards | what a table adds to that pay |
 | route, proofs/ | the searches for a way home and for one that fits the load, why they miss none, and what keeps a way home in time |
 | canyon | mules, stores and coins |
 | game, game_rules | turns, warnings and the winner, and the rules that they're proved to follow |

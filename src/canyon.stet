@@ -1,4 +1,5 @@
 // Everything on the trail, and the only code that can move an oat or a coin. Turns are game's job.
+import ./rewards { Rewards }
 import ./route { Leg }
 import ./trail { Place, place_count }
 
@@ -47,6 +48,7 @@ pub data Plan { legs: List<Leg>, sacks_to_abandon: Int }
 
 pub type Canyon {
   pub readonly carriers: List<Carrier>,
+  pub readonly rewards: Rewards = Rewards(),
   pub readonly issued: Int = 0,
   pub readonly eaten: Int = 0,
 }
@@ -103,7 +105,7 @@ spec fn changes_only(seat: Seat, before: [Carrier], after: [Carrier]) -> Bool {
     and every other in 0..before.size { other == seat or after[other] == before[other] }
 }
 
-pub fn Canyon.new() -> Canyon { Canyon { carriers: [] } }
+pub fn Canyon.new(rewards: Rewards = Rewards()) -> Canyon { Canyon { carriers: [], rewards } }
 
 pub fn Canyon.add_carrier(edit self, name: Str) {
   // A carrier begins at the rim, with nothing.
@@ -296,7 +298,7 @@ pub fn Canyon.deliver(edit self, seat: Seat, is_first: Bool) -> Int {
   claim changes_only(seat, old @carriers, @carriers)
   claim succeeds == was.sacks.has(was.place)
   claim if succeeds {
-    result == was.place.pay(is_first)
+    result == was.place.pay(is_first) + @rewards.at(was.place)
       and @carriers[seat].receipts == was.receipts + result
       and @carriers[seat].closed == was.closed + [was.place]
   }
@@ -305,7 +307,7 @@ pub fn Canyon.deliver(edit self, seat: Seat, is_first: Bool) -> Int {
 
   place = @carriers[seat].place
   @unload_sack(seat, place)
-  pay = place.pay(is_first)
+  pay = @rewards.pay(place, is_first)
   @carriers[seat].receipts += pay
   pay
 }
@@ -505,7 +507,8 @@ pub fn Canyon.without_rivals(self, seat: Seat) -> Canyon {
   claim result.carriers == [@carriers[seat]] and result.feed() == @carriers[seat].own_feed()
 
   carrier = @carriers[seat]
-  Canyon { carriers: [carrier], issued: carrier.oats + carrier.stores.sum(store => store.oats) }
+  issued = carrier.oats + carrier.stores.sum(store => store.oats)
+  Canyon { carriers: [carrier], rewards: @rewards, issued }
 }
 
 pub fn Plan.places(self) -> List<Place> { @legs.map(leg => leg.to) }

@@ -2,6 +2,7 @@
 part game_rules
 
 import ./canyon { Amount, Canyon, Carrier, Outlook, Price, Seat, max_load, rescue_fee, sack_weight }
+import ./rewards { Rewards }
 import ./route
 import ./trail { Place, place_count, step_oats }
 
@@ -56,13 +57,13 @@ pub type Game {
     @canyon == old @canyon and @first_mail_day == old @first_mail_day
   }
 
-pub fn Game.new(names: [Text]) -> Game {
+pub fn Game.new(names: [Text], rewards: Rewards = Rewards()) -> Game {
   require not names.is_empty()
   claim result.day == 1 and result.turn == 0 and result.first_mail_day.is_empty()
   claim result.playing.size == names.size and every at, seat in result.playing { seat == at }
   claim result.canyon.carriers == names.map(name => Carrier { name })
 
-  var canyon = Canyon()
+  var canyon = Canyon(rewards)
   for name in names { canyon.add_carrier(name) }
   Game { canyon, playing: List.filled_by(names.size, seat => seat) }
 }
@@ -114,7 +115,7 @@ pub fn Game.play(edit self, seat: Seat, action: Action) -> List<Event> {
       @canyon.carriers[seat],
       before[seat],
       action,
-      (old self).is_first_at(before[seat].place),
+      (old self).pay_due_at(before[seat].place),
     )
   }
 
@@ -224,6 +225,9 @@ fn Game.travel(edit self, seat: Seat, to: Place, even_if_stranded: Bool) -> List
 pub fn Game.would_be_first(self, place: Place) -> Bool {
   (@first_mail_day.get(place) else @day) == @day
 }
+
+// What a delivery there would earn now.
+pub fn Game.pay_at(self, place: Place) -> Int { @canyon.rewards.pay(place, @would_be_first(place)) }
 
 fn Game.deliver(edit self, seat: Seat) -> Event {
   place = @canyon.carriers[seat].place

@@ -1,5 +1,6 @@
 import random
 import ./news
+import ./random_rewards { random_rewards }
 import ./view
 
 const ann = 0
@@ -343,5 +344,38 @@ test "nobody's own step leaves them too late to get home without a warning first
     for to in game.canyon.carriers[ann].place.neighbors() {
       expect warned_of.contains(to.name) == can_end_up_late(game, to)
     }
+  }
+}
+
+// The figure in the PAYS column of `look`.
+fn pay_shown(game: Game, place: Place) -> Int {
+  row = view.look(game).cut_text("\n{place.name} ").1 else panic("the place has no row")
+  row.words().get(1)?.to_int() else panic("the row has no pay")
+}
+
+test "with any rewards, a delivery pays what look showed, and deeper places pay more" (seed: u32) {
+  var rng = random.new(seed)
+  rewards = random_rewards(edit rng)
+  var game = Game(["p0", "p1", "p2", "p3"], rewards), paid = List<(Place, Int)>()
+  while game.turn is some(seat) {
+    mule = copy game.canyon.carriers[seat]
+    if mule.place == :rim {
+      _ = game.play(seat, :pack(rng.sample(Place.all, 3))) catch _ {}
+    }
+
+    if not mule.sacks.has(mule.place) {
+      _ = game.play(seat, random_action(edit rng, mule)) catch _ {}
+      continue
+    }
+
+    shown = pay_shown(game, mule.place)
+    [:delivered(_, pay, is_first)] = game.play(seat, :deliver) else panic("not a delivery")
+    expect pay == shown and game.canyon.carriers[seat].receipts == mule.receipts + shown
+    expect pay == mule.place.pay(is_first) + rewards.at(mule.place)
+    paid.push((mule.place, pay))
+  }
+
+  for (deep, more) in paid {
+    for (shallow, less) in paid { expect deep.depth <= shallow.depth or more > less }
   }
 }

@@ -129,7 +129,7 @@ pub spec fn is_same_mule(now: Carrier, was: Carrier) -> Bool {
 }
 
 // What a move does to its player's own mule and receipts.
-pub spec fn has_moved(now: Carrier, was: Carrier, action: Action, is_first: Bool) -> Bool {
+pub spec fn has_moved(now: Carrier, was: Carrier, action: Action, pay: Int) -> Bool {
   match action {
     :pack(sacks) => {
       now.oats == min(was.oats, max_load - sack_weight * sacks.size)
@@ -150,7 +150,7 @@ pub spec fn has_moved(now: Carrier, was: Carrier, action: Action, is_first: Bool
     }
     :deliver => {
       has_unloaded(now, was, was.place)
-        and now.receipts == was.receipts + was.place.pay(is_first)
+        and now.receipts == was.receipts + pay
         and (now.name, now.place, now.oats) == (was.name, was.place, was.oats)
     }
     :store(amount, _) => {
@@ -170,6 +170,11 @@ spec fn has_unloaded(now: Carrier, was: Carrier, address: Place) -> Bool {
 // No mail reached this place on an earlier day.
 pub spec fn Game.is_first_at(self, place: Place) -> Bool {
   @first_mail_day.get(place) is none or @first_mail_day.get(place) == @day
+}
+
+// What a delivery there has to earn now.
+pub spec fn Game.pay_due_at(self, place: Place) -> Int {
+  place.pay(@is_first_at(place)) + @canyon.rewards.at(place)
 }
 
 pub spec type Danger = safe | at_risk | stranded

@@ -59,7 +59,7 @@ pub fn Place.neighbors(self) -> List<Place> {
 // The oats that it takes to climb straight to the rim.
 pub fn Place.oats_to_rim(self) -> Int { @depth * climb_oats }
 
-// What a delivery earns. The first mail of the season at a place earns more.
+// What a delivery earns, before any reward. The first mail of the season at a place earns more.
 pub fn Place.pay(self, is_first: Bool) -> Int {
   pay_by_depth[@depth] + if is_first { @depth * bonus_per_depth } else { 0 }
 }

@@ -231,7 +231,7 @@ fn place_table(season: Game) -> Text {
   var rows: List<List<Text>> = [["PLACE", "DEPTH", "PAYS", "STORES"]]
   for place in Place.all {
     if place == :rim { continue }
-    pay = place.pay(season.would_be_first(place))
+    pay = season.pay_at(place)
     rows.push([place.name, "{place.depth}", "{pay}", stores_at(season, place)])
   }
 
