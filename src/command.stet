@@ -2,6 +2,7 @@
 import ./bot { Temper }
 import ./canyon { Amount, Price, max_load, max_price }
 import ./game { Action }
+import ./rewards { Reward, max_reward }
 import ./trail { Place }
 
 const max_name_size = 16
@@ -11,6 +12,7 @@ pub type Command =
   | join(name: Text, table_name: Text)
   | bot(name: Text, temper: Temper)
   | dismiss(name: Text)
+  | reward(Place, Reward)
   | start
   | leave
   | look
@@ -32,6 +34,7 @@ pub fn parse(line: [u8]) -> Command {
     ["bot", name] => :bot(parse_name(name), :fair)
     ["bot", name, "ruthless"] => :bot(parse_name(name), :ruthless)
     ["dismiss", name] => :dismiss(parse_name(name))
+    ["reward", place, coins] => :reward(parse_place(place), parse_reward(coins))
     ["start"] => :start
     ["leave"] => :leave
     ["look"] => :look
@@ -63,6 +66,7 @@ table usage(verb: Str) -> Str {
   "join"    => "Try: join NAME, or join NAME TABLE"
   "bot"     => "Try: bot NAME, or bot NAME ruthless"
   "dismiss" => "Try: dismiss NAME"
+  "reward"  => "Try: reward PLACE COINS"
   "buy"     => "Try: buy OATS, or buy OATS from NAME"
   "abandon" => "Try: abandon PLACE"
   "go"      => "Try: go PLACE"
@@ -92,4 +96,9 @@ fn parse_amount(word: Str) -> Amount {
 fn parse_price(word: Str) -> Price {
   if word.to_int() is some(number) and Price.of(number) is some(price) { return price }
   fail NotUnderstood { hint: "Give a price from 1 to {max_price} coins an oat." }
+}
+
+fn parse_reward(word: Str) -> Reward {
+  if word.to_int() is some(number) and Reward.of(number) is some(reward) { return reward }
+  fail NotUnderstood { hint: "Give a reward from 0 to {max_reward} coins." }
 }

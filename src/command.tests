@@ -30,6 +30,9 @@ test "every place can be named in full or by its first letter" {
   expect parse("go {word} anyway") == :act(:go(place, true))
   expect parse("abandon {word}") == :act(:abandon(place))
   expect parse("pack {word}") == :act(:pack([place]))
+  for coins in 0..=30 {
+    expect parse("reward {word} {coins}") == :reward(place, coins)
+  }
 }
 
 test "a name may have sixteen letters" {
@@ -58,6 +61,9 @@ test "a bad number, name or place is refused" {
     "bot abcdefghijklmnopq ruthless",
     "bot ed kind",
     "dismiss",
+    "reward echo 1.5",
+    "reward echo 5 coins",
+    "reward bottom 99999999999999999999",
     "dance",
     "",
   )
@@ -65,6 +71,6 @@ test "a bad number, name or place is refused" {
 }
 
 test "any bytes give a command or a printable hint" (line: List<u8>) {
-  verb = each("", "go ", "join ", "buy ")
+  verb = each("", "go ", "join ", "buy ", "reward ", "reward e ")
   _ = parse(concat([verb, line])) catch e { expect e.hint.bytes.all(byte => byte is ' '..='~') }
 }

@@ -68,12 +68,14 @@ pub fn Lobby.run(edit self, edit tx: Tx, id: ClientId, order: Command) {
     :join(name, table_name) => @join(edit tx, id, name, table_name)
     :bot(name, temper) => @post(edit tx, @parties.at_to_edit(@table_of(id)).seat_bot(name, temper))
     :dismiss(name) => @post(edit tx, @parties.at_to_edit(@table_of(id)).dismiss(name))
+    :reward(place, reward) =>
+      @post(edit tx, @parties.at_to_edit(@table_of(id)).set_reward(id, place, reward))
     :leave => @leave(edit tx, id, @table_of(id))
     :start => @post(edit tx, @parties.at_to_edit(@table_of(id)).start(Clock.monotonic()))
     :act(action) =>
       @post(edit tx, @parties.at_to_edit(@table_of(id)).act(id, action, Clock.monotonic()))
     :look => @tell(edit tx, id, @parties.at(@table_of(id)).look())
-    :map => @tell(edit tx, id, view.map())
+    :map => @tell(edit tx, id, @map_for(id))
     :rules => @tell(edit tx, id, view.rules())
     :help => @tell(edit tx, id, view.help)
     :quit => {
@@ -81,6 +83,11 @@ pub fn Lobby.run(edit self, edit tx: Tx, id: ClientId, order: Command) {
       @clients.at_to_edit(id).outbox.is_last = true
     }
   }
+}
+
+fn Lobby.map_for(self, id: ClientId) -> Text {
+  table_name = @clients.at(id).table_name else return view.map()
+  @parties.at(table_name).map()
 }
 
 fn Lobby.table_of(self, id: ClientId) -> Text {

@@ -22,7 +22,7 @@ const table_names = ["east", "west"]
 const common_lines = [
   "start", "look", "wait", "wait", "go j", "go s", "go c", "go rim", "go n anyway", "pack j s",
   "deliver", "store 4 at 3", "buy 1", "buy 2 from p0", "abandon s", "rescue",
-  "bot p1", "bot p2 ruthless", "dismiss p1",
+  "bot p1", "bot p2 ruthless", "dismiss p1", "reward b 20", "reward d 30", "reward b 0",
 ]
 
 // The claims say nothing of a call that panics, or of whom the lobby tells.
@@ -67,4 +67,6 @@ test "however clients come and go, each hears their own table and no other" (see
   }
 }
 
-fn Lobby.boards(self) -> List<Text?> { table_names.map(name => @parties.get(name)?.look()) }
+fn Lobby.boards(self) -> List<Text?> {
+  table_names.map(name => @parties.get(name).map(seated => seated.look() + seated.map()))
+}

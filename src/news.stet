@@ -1,6 +1,7 @@
 // Puts what happens in a game into words. Every line ends with a newline.
 import ./canyon { Outlook, rescue_fee, sack_weight, max_load }
 import ./game { Event, Game }
+import ./rewards
 import ./trail { Place }
 
 pub fn oats(count: Int) -> Text { count.with_noun("oat", "oats") }
@@ -85,5 +86,14 @@ pub fn game_refusal(refusal: game.Refusal) -> Text {
       "WARNING: you would be stranded at {to.name}. If you mean it: go {to.name} anyway\n"
     :no_such_carrier => "Nobody in this game has that name.\n"
     :no_store_here => "There's no store here.\n"
+  }
+}
+
+pub fn reward_refusal(refusal: rewards.Refusal) -> Text {
+  match refusal {
+    :at_rim => "The rim takes no reward.\n"
+    :outpays_deeper(shallow, first_pay, deep, later_pay) =>
+      "A deeper delivery has to pay more, but first mail at {shallow.name} would pay {first_pay}, "
+        + "and later mail at {deep.name} {later_pay}.\n"
   }
 }

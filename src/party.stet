@@ -5,6 +5,8 @@ import ./bot { Bot, Temper }
 import ./canyon { Seat }
 import ./game { Action, Game }
 import ./news
+import ./rewards { Reward, Rewards }
+import ./trail { Place }
 import ./view
 
 const max_players = 6
@@ -37,6 +39,7 @@ fn Player.is_away(self) -> Bool { @missed_turns >= missed_turns_when_away }
 
 pub type Party {
   players: List<Player> = [],
+  rewards: Rewards = Rewards(),
   season: Game? = none,
   turn_began: MonotonicTime = MonotonicTime.distant_past(),
 }
@@ -106,6 +109,8 @@ pub fn Party.look(self) -> Text {
   if @season is some(season) { view.look(season, @bots()) } else { @roster() }
 }
 
+pub fn Party.map(self) -> Text { view.map(@rewards) }
+
 pub fn Party.join(edit self, client: ClientId, name: Str) -> List<Message> {
   require not @players.any(player => player.client() == client)
   claim @has_same_turn(old self)
@@ -173,6 +178,20 @@ pub fn Party.dismiss(edit self, name: Str) -> List<Message> {
   @tell_all("{name} leaves the table.\n")
 }
 
+pub fn Party.set_reward(
+  edit self,
+  client: ClientId,
+  place: Place,
+  reward: Reward,
+) -> List<Message> {
+  if @season is not none {
+    fail Refused { text: "Rewards can only be set between seasons.\n" }
+  }
+
+  @rewards.set(place, reward) catch refusal { fail Refused { text: news.reward_refusal(refusal) } }
+  @tell_all("{@player(client).name} sets the reward at {place.name} to {news.coins(reward)}.\n")
+}
+
 pub fn Party.start(edit self, now: MonotonicTime) -> List<Message> {
   require not @is_empty()
   claim succeeds == (old @season is none)
@@ -190,14 +209,14 @@ pub fn Party.start(edit self, now: MonotonicTime) -> List<Message> {
   }
 
   names = @players.map(player => player.name)
-  @season = Game(names)
+  @season = Game(names, @rewards)
 
   var opening = "The season begins. Order of play: {names.join(", ")}.\n"
   if @is_timed() {
     opening.add("Each turn lasts {turn_limit.seconds()} seconds at most.\n")
   }
 
-  @tell_all(opening + view.map()) + @begin_turn(now)
+  @tell_all(opening + @map()) + @begin_turn(now)
 }
 
 pub fn Party.act(edit self, client: ClientId, action: Action, now: MonotonicTime) -> List<Message> {

@@ -4,6 +4,7 @@ import ./bot { Temper }
 import ./canyon { Plan, Seat, max_load, max_price, rescue_fee, sack_weight }
 import ./game { Game, season_days }
 import ./news { coins, mail, oats, places }
+import ./rewards { Rewards }
 import ./trail { Place, climb_oats, descent_oats }
 
 // The bots at a table, by name.
@@ -76,7 +77,7 @@ pub fn rules() -> Text {
     """
 }
 
-pub fn map() -> Text {
+pub fn map(rewards: Rewards = Rewards()) -> Text {
   var text = ""
   for row, line in drawing.lines() {
     // Places are on the even rows, with paths between them.
@@ -87,7 +88,10 @@ pub fn map() -> Text {
     }
   }
 
-  text
+  rewarded = Place.all.filter(place => rewards.at(place) > 0)
+  if rewarded.is_empty() { return text }
+
+  text + "Rewards: {rewarded.map(place => "{place.name} +{rewards.at(place)}").join(", ")}.\n"
 }
 
 // What a carrier needs to know as their turn begins.
