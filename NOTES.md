@@ -60,3 +60,4 @@ Should a reward be able to make a place pay as much as a deeper one? The ticket 
 - `reward rim 0` is refused like any reward there. Setting a reward to what it already is, even 0, is accepted and announced.
 - The map's line of rewards is never wrapped, and someone who isn't seated sees none.
 - Bots count rewards in what a trip would earn. A bot's first goal still depends only on its seat.
+- At a table with rewards, a bot that is past its first goal doesn't choose just the sacks that a rival is carrying, if the two have made the same deliveries so far. That keeps two bots from playing alike.

@@ -2,6 +2,8 @@ import random
 import ./canyon { Canyon }
 import ./command
 import ./game { season_days }
+import ./random_rewards { random_rewards }
+import ./rewards { Rewards }
 import ./trail { Place }
 
 const ann = 0
@@ -273,8 +275,12 @@ test "from any position, a bot stays in time, and a fair one on its own oats" (s
 }
 
 // The person in that seat only waits. Returns the season's end, and who delivered where and when.
-fn play_season(person: Seat, take bots: List<Bot>) -> (Game, List<Text>) {
-  var season = Game(List.filled_by(bots.size + 1, seat => "p{seat}"))
+fn play_season(
+  person: Seat,
+  take bots: List<Bot>,
+  rewards: Rewards = Rewards(),
+) -> (Game, List<Text>) {
+  var season = Game(List.filled_by(bots.size + 1, seat => "p{seat}"), rewards)
   var deliveries: List<Text> = List.filled(bots.size, Text())
   while season.turn is some(seat) {
     if seat == person {
@@ -353,4 +359,41 @@ test "a bot begins a season afresh, however its last one ended" {
   var next = Game(["ann", "cy"])
   _ = bot.play_days(edit next, 30)
   expect next.canyon.carriers[cy].coins >= 110
+}
+
+fn rewards_of(wanted: [(Place, Int)]) -> Rewards {
+  var rewards = Rewards()
+  for (place, coins) in wanted { rewards.set(place, coins) }
+  rewards
+}
+
+test "rewards draw a bot to a place that it would otherwise pass over" {
+  bots = List.filled(1, Bot(each(Temper.all)))
+  (_, plain) = play_season(ann, bots)
+  for (goal, rewards) in [
+    ("narrows", rewards_of([(:bottom, 30), (:narrows, 30)])),
+    ("echo", rewards_of([(:bottom, 30), (:narrows, 30), (:dunes, 30), (:echo, 30)])),
+  ] {
+    (_, drawn) = play_season(ann, bots, rewards)
+    expect drawn[0].contains(goal) and not plain[0].contains(goal)
+  }
+}
+
+test "two bots that both began at the bottom don't then chase a reward in step" {
+  rewards = rewards_of([(:narrows, 17), (:dunes, 15), (:cave, 24), (:fort, 4)])
+  (_, deliveries) = play_season(each(0..=5), List.filled(5, Bot(:fair)), rewards)
+  expect Set.of(deliveries).size == 5
+}
+
+test "with any rewards, bots earn what they should, and no two deliver alike" (seed: u32) {
+  var rng = random.new(seed)
+  count = rng.between(1, 5)
+  person = rng.between(0, count)
+  (season, deliveries) =
+    play_season(person, List.filled(count, Bot(:fair)), random_rewards(edit rng))
+  expect Set.of(deliveries).size == count
+  for seat, mule in season.canyon.carriers {
+    expect seat == person
+      or (mule.coins >= (if count == 1 { 110 } else { 60 }) and mule.receipts == 0)
+  }
 }

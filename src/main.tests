@@ -591,3 +591,19 @@ test "of two rewards at once that can't both stand, one is refused" with scenari
     expect send("ann", "map\n").ends_with("{last_map_row}{left}")
   })
 }
+
+test "a bot earns a reward, which stays for the next season and goes with the table"
+    with scenarios {
+  with_server(() => {
+    _ = send("ann", "join ann mesa\nreward bottom 20\nbot cy\n")
+    heard = send("ann", "start\n" + "wait\n".repeat(30))
+    expect heard.contains("cy brings the season's first mail to bottom: a receipt for 90 coins.\n")
+    earned = heard.cut_text("over.\n  cy (bot): ").1?.cut(' ').0.to_int()
+    expect earned is some(coins) and coins >= 130
+
+    expect send("ann", "start\n").contains("{last_map_row}Rewards: bottom +20.\n")
+    expect send("ann", "map\n").ends_with("{last_map_row}Rewards: bottom +20.\n")
+    _ = send("ann", "leave\n")
+    expect send("bob", "join bob mesa\nmap\n").ends_with(last_map_row)
+  })
+}

@@ -2,6 +2,7 @@
 // right for a bot to be safe, since `Bot.follow_trip` checks each turn before it's played.
 import ./canyon { Amount, Canyon, Carrier, Seat, max_load, max_price, sack_weight }
 import ./game { Action, Game }
+import ./rewards { Rewards }
 import ./trail { Place, climb_oats, descent_oats }
 
 // Goes straight down through these places, and back the same way. It takes whatever mail is left
@@ -53,7 +54,12 @@ pub fn choose(season: Game, seat: Seat, may_pay: Bool) -> List<Action> {
 
   goal = first_goals[seat]
   trip = best_trip(season, seat, may_pay, mail_trips.filter(mail => mail.descent == goal))
-    else best_trip(season, seat, may_pay, mail_trips)
+    else best_trip(
+      season,
+      seat,
+      may_pay,
+      mail_trips.filter(mail => not mail.copies_rival(season, seat)),
+    )
     else return []
   trip.errands(season.canyon.carriers[seat])
 }
@@ -85,11 +91,26 @@ fn best_trip(season: Game, seat: Seat, may_pay: Bool, candidates: [Trip]) -> Tri
 
 fn Trip.end(self) -> Place { @descent[@descent.size - 1] }
 
+fn Trip.sacks(self, carrier: Carrier) -> List<Place> {
+  @descent.last_items(@sack_count).filter(place => not carrier.closed.has(place))
+}
+
+// A rival who has made the same deliveries so far is carrying just this trip's mail. Rewards would
+// draw two such bots along in step. Without any, no two play alike as it is.
+fn Trip.copies_rival(self, season: Game, seat: Seat) -> Bool {
+  carriers = season.canyon.carriers
+  season.canyon.rewards != Rewards() and season.playing.any(rival => {
+    rival != seat
+      and carriers[rival].closed == carriers[seat].closed
+      and carriers[rival].sacks == @sacks(carriers[seat])
+  })
+}
+
 // All that the trip does, apart from picking up oats.
 fn Trip.errands(self, carrier: Carrier) -> List<Action> {
   claim every errand in result { errand is not :buy(_, _) }
 
-  sacks = @descent.last_items(@sack_count).filter(place => not carrier.closed.has(place))
+  sacks = @sacks(carrier)
   var errands: List<Action> = [:pack(sacks)]
   for place in @descent {
     errands.push(:go(place, false))
