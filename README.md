@@ -61,6 +61,18 @@ To try it alone, paste these lines. They stock the spring, and then use that fee
 
 A rival who bought one of those oats while you were at the bottom would leave you stranded.
 
+## Rewards
+
+A table can make some places worth more. Between seasons, anyone seated can type `reward PLACE COINS`, with 0 to 30 coins, for any place but the rim:
+
+    reward bottom 20
+    reward echo 5
+
+- Every delivery there pays that much more, first mail or not, whoever makes it. The reward is part of the receipt, so it's cashed at the rim and lost in a tow.
+- A new reward replaces the place's old one, and 0 removes it. Rewards stay for the table's later seasons, and go when it does.
+- The PAYS column of `look` includes them. The map keeps its figures, and gains a last line such as `Rewards: echo +5, bottom +20.`
+- A deeper delivery still has to pay more than a shallower one, so a reward is refused if first mail at one place would pay as much as later mail at a deeper one. On its own, a reward can be up to 2 coins at depth 1, 4 at depth 2, 9 at depth 3, 17 at depth 4 and 30 at the bottom. For more, raise the deeper places first, and lower them last.
+
 ## Bots
 
 A bot is a carrier that the server plays. To start a season against one, type:
@@ -72,6 +84,7 @@ A bot is a carrier that the server plays. To start a season against one, type:
 - Between seasons, anyone seated can type `bot NAME`, `bot NAME ruthless` or `dismiss NAME`. A bot takes one of the six seats, stays for later seasons, and can win. The table and its bots go when the last person leaves.
 - Bots make only moves that you could type. They move at once, so you can paste lines ahead, and they don't count for the clock.
 - They stock the trail at 10 coins an oat, and race you for first deliveries. Left alone, one earns about 140 coins.
+- They count rewards when they choose their trips, though the first place that a bot makes for depends only on its seat.
 - A *fair* bot relies on its own oats, and takes them back even if you're counting on them. It buys yours only when someone has bought its feed, and what's left can't get it home in time.
 - A *ruthless* bot also buys from anyone when that suits its trip. If one purchase would strand a rival for less than their receipts, it begins its turn with the cheapest such purchase.
 - A bot never strands itself or leaves itself too few days, but your purchase can. It then gets home on anyone's feed if it can, abandoning sacks as needed. If it's stranded, it waits three turns and calls for a tow on the fourth, unless that's after day 25.

@@ -30,6 +30,8 @@ test "a visitor can read the rules and the commands" with scenarios {
     expect send("ann", "help\n").starts_with("join NAME [TABLE]")
     expect send("ann", "rules\n").contains("A ruthless one")
     expect send("ann", "help\n").contains("\ndismiss NAME")
+    expect send("ann", "help\n").contains("\nreward PLACE COINS")
+    expect send("ann", "rules\n").contains("\nREWARDS Between seasons")
     expect receive("bob").contains("\"bot NAME\"")
   })
 }

@@ -4,7 +4,7 @@ import ./bot { Temper }
 import ./canyon { Plan, Seat, max_load, max_price, rescue_fee, sack_weight }
 import ./game { Game, season_days }
 import ./news { coins, mail, oats, places }
-import ./rewards { Rewards }
+import ./rewards { Rewards, max_reward }
 import ./trail { Place, climb_oats, descent_oats }
 
 // The bots at a table, by name.
@@ -36,6 +36,7 @@ pub const help = """
   join NAME [TABLE]     sit down; name a table to play only with your friends
   bot NAME [ruthless]   between seasons, seat a rival that the server plays
   dismiss NAME          between seasons, remove a bot
+  reward PLACE COINS    between seasons, add to a place's pay; 0 removes it
   start                 begin the season with whoever is seated, even alone
   look, map, rules      the state of play, the trail, and how to play
   leave, quit           give up your seat, or that and hang up
@@ -62,6 +63,9 @@ pub fn rules() -> Text {
             you to the bottom and back, so someone has to leave feed on the way.
     MAIL    You have one sack for each place, and deeper places pay more. A
             delivery earns a receipt, which becomes coins when you reach the rim.
+    REWARDS Between seasons, anyone seated may put 0 to {max_reward} coins on a place below
+            the rim. Every receipt there is for that much more, in later seasons
+            too. A reward is refused unless deeper places would still pay more.
     STORES  Leave oats at 1 to {max_price} coins each. You take them back for nothing,
             but anyone passing may buy them first, even on credit, and pays you.
     DANGER  With no route home you're stranded. Wait for someone to leave feed,

@@ -38,10 +38,11 @@ fn play_season(port: net.Port, table_number: Int, name: Str) {
 }
 
 // Each day's five turns have to come in under half a second.
-fn play_bots(port: net.Port, temper: Str) {
+fn play_bots(port: net.Port, temper: Str, rewarded: Str) {
   connection = net.connect("127.0.0.1", port)
-  connection.add("join ann bots{temper}\n".bytes)
+  connection.add("join ann bots{temper}{rewarded.size}\n".bytes)
   for bot in 1..players_per_table { connection.add("bot b{bot} {temper}\n".bytes) }
+  for place in rewarded.words() { connection.add("reward {place} 30\n".bytes) }
   connection.add("start\n".bytes)
   var lines = streams.LineReader(1024), day = 0, sent = Clock.monotonic()
   while connection.next_line(edit lines) {
@@ -71,7 +72,9 @@ fn main() {
   }))
 
   tasks.limit_waits(20s, () => {
-    for temper in ["", "ruthless"] { play_bots(port, temper) }
+    for temper in ["", "ruthless"] {
+      for rewarded in ["", "b n d e c t m s f j o"] { play_bots(port, temper, rewarded) }
+    }
   })
 
   // On Windows, :term is a kill.
