@@ -96,7 +96,12 @@ These hold for every call that returns.
 **Oats and mail**
 - Every oat issued is carried, stored or eaten, and no mule exceeds its load, counting oats and mail.
 - Oats are issued only to a mule that leaves the rim, and just fill its load. A step eats just what its path does, and the only other oats eaten are those that newly packed mail leaves no room for.
-- No sack is paid for twice. A deeper delivery always pays more than a shallower one, whoever was first.
+- No sack is paid for twice. A deeper delivery always pays more than a shallower one, whoever was first and whatever the table's rewards.
+
+**Rewards**
+- A delivery's receipt is for the place's pay plus its reward. That's the figure that the game gives `look` for that place at that moment, though printing it is only tested.
+- A table begins with no rewards, and each season is played for the table's. Nothing changes them during a season, and between seasons only setting one does.
+- Setting one is accepted exactly when it's between seasons, the place is below the rim, and deeper places would still pay more. It replaces that place's reward and changes nothing else, and a refusal changes nothing.
 
 **Stores and coins**
 - A store has the price that its owner last named there, and nothing else changes it.
@@ -132,12 +137,13 @@ These hold for every call that returns.
 They cover one table, from a parsed move to the game's new state and its list of events. They take the map, the pay and numbers such as the load of 12 from the code, and tests hold those to this page.
 
 The rest is only tested:
-- parsing, so that the price you type is the one that the game is given
-- the wording of news, prompts, the board and the scores, and the names and figures in them
+- parsing, so that the price or reward you type is the one that the game is given
+- the wording of news, prompts, the map, the board and the scores, and the names and figures in them
 - warning again when a shortfall changes, and the warnings of the season's end
 - joining and starting, who hears what, and giving up a seat when a connection ends
 - that the table hears of every line that isn't blank, and is told who is away or back
-- what bots earn, that no two play alike, and that five of them move in under half a second
+- that only someone seated can set a reward, and that rewards go with their table
+- what bots earn, that rewards sway their trips, that no two play alike, and that five of them move in under half a second
 - that the clocks are checked every second, and the limits on a connection
 - that the prompt says how much to buy, when buying all that fits would spoil the way home
 - that a real mule's own purchases and steps follow the way home with that many sacks gone, and no way as short with fewer, which the proof works out on a model of one

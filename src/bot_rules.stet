@@ -4,13 +4,16 @@ part of bot
 // The turns that the carrier to move has left, counting this one.
 spec fn turns_of(season: Game) -> Int { game.season_days - season.day + 1 }
 
-// The same carriers are playing, and no mule but this seat's has changed.
+// The same carriers are playing for the same rewards, and no mule but this seat's has changed.
 spec fn moves_only(seat: Seat, before: Game, after: Game) -> Bool {
   was = before.canyon.carriers
   now = after.canyon.carriers
-  after.playing == before.playing and now.size == was.size and every at in 0..was.size {
-    now[at].name == was[at].name and (at == seat or game.is_same_mule(now[at], was[at]))
-  }
+  after.playing == before.playing
+    and after.canyon.rewards == before.canyon.rewards
+    and now.size == was.size
+    and every at in 0..was.size {
+      now[at].name == was[at].name and (at == seat or game.is_same_mule(now[at], was[at]))
+    }
 }
 
 spec fn is_mid_turn(seat: Seat, before: Game, after: Game) -> Bool {

@@ -59,6 +59,8 @@ pub type Canyon {
   claim every carrier in @carriers { carrier.oats + sack_weight * carrier.sacks.size <= max_load }
   // A sack that has been delivered or abandoned is never carried again, so none is paid for twice.
   claim every carrier in @carriers { carrier.has_each_sack_once() }
+  // Rewards never change.
+  claim every method { @rewards == old @rewards }
   // Oats leave a store only by being bought.
   claim every method except [buy] { keeps_stores(old @carriers, @carriers) }
   // Oats are issued only for a step, and eaten only on a step or to make room for mail.

@@ -52,6 +52,8 @@ pub type Game {
   // Nobody is put out of the game except by retiring, and only that or a move passes the turn.
   claim every method except [retire] { @playing == old @playing }
   claim every method except [play, retire] { @turn == old @turn and @day == old @day }
+  // Rewards never change during a season.
+  claim every method { @canyon.rewards == (old @canyon).rewards }
   // Only a move changes anything on the trail.
   claim every pub method except [play] {
     @canyon == old @canyon and @first_mail_day == old @first_mail_day
@@ -62,6 +64,7 @@ pub fn Game.new(names: [Text], rewards: Rewards = Rewards()) -> Game {
   claim result.day == 1 and result.turn == 0 and result.first_mail_day.is_empty()
   claim result.playing.size == names.size and every at, seat in result.playing { seat == at }
   claim result.canyon.carriers == names.map(name => Carrier { name })
+  claim result.canyon.rewards == rewards
 
   var canyon = Canyon(rewards)
   for name in names { canyon.add_carrier(name) }
@@ -227,7 +230,11 @@ pub fn Game.would_be_first(self, place: Place) -> Bool {
 }
 
 // What a delivery there would earn now.
-pub fn Game.pay_at(self, place: Place) -> Int { @canyon.rewards.pay(place, @would_be_first(place)) }
+pub fn Game.pay_at(self, place: Place) -> Int {
+  claim result == @pay_due_at(place)
+
+  @canyon.rewards.pay(place, @would_be_first(place))
+}
 
 fn Game.deliver(edit self, seat: Seat) -> Event {
   place = @canyon.carriers[seat].place

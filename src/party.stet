@@ -58,6 +58,9 @@ pub type Party {
     }
   }
   claim if @season is some(season) { season.has_unique_names() }
+  // A season is played for the table's rewards, and only setting one changes them.
+  claim if @season is some(season) { season.canyon.rewards == @rewards }
+  claim every pub method except [set_reward] { @rewards == old @rewards }
   // A bot is never away.
   claim every player in @players { player.is_person() or player.missed_turns == 0 }
   // The turn never rests with a bot, and a season that's over is cleared at once, so that the table
@@ -73,7 +76,7 @@ pub type Party {
   }
 
 pub fn Party.new() -> Party {
-  claim result.season is none
+  claim result.season is none and result.rewards == Rewards()
 
   Party {}
 }
@@ -184,6 +187,18 @@ pub fn Party.set_reward(
   place: Place,
   reward: Reward,
 ) -> List<Message> {
+  // It's refused only during a season, at the rim, or if a deeper place would pay no more.
+  claim succeeds == (old @season is none and (old @rewards).allows(place, reward))
+
+  // That place gets that reward, and nothing else changes.
+  claim if succeeds {
+    identical(self, Party { ..old self, rewards: @rewards }) and every other: Place {
+      @rewards.at(other) == if other == place { reward } else { (old @rewards).at(other) }
+    }
+  } else {
+    identical(self, old self)
+  }
+
   if @season is not none {
     fail Refused { text: "Rewards can only be set between seasons.\n" }
   }
@@ -401,6 +416,14 @@ pub fn Party.skip_turn_if_overdue(edit self, now: MonotonicTime) -> List<Message
   late = @player_to_move() else panic("a season is cleared as soon as it's over")
   client = late.client() else panic("a bot moves as soon as its turn begins")
   notice = if @is_out_of_time(now) { @miss_turn(client) } else { [] }
+
+  // Stating the count before the turn is played spares the prover a long search.
+  prove every player in @players {
+    @missed_turns_of(player.client())
+      == (old self).missed_turns_of(player.client())
+        + if has_run_out and (old self).has_turn(player.client()) { 1 } else { 0 }
+  }
+
   notice + (@act(client, :wait, now) catch _ { panic("the player to move can always wait") })
 }
 
