@@ -99,9 +99,10 @@ These hold for every call that returns.
 - No sack is paid for twice. A deeper delivery always pays more than a shallower one, whoever was first and whatever the table's rewards.
 
 **Rewards**
-- A delivery's receipt is for the place's pay plus its reward. That's the figure that the game gives `look` for that place at that moment, though printing it is only tested.
-- A table begins with no rewards, and each season is played for the table's. Nothing changes them during a season, and between seasons only setting one does.
-- Setting one is accepted exactly when it's between seasons, the place is below the rim, and deeper places would still pay more. It replaces that place's reward and changes nothing else, and a refusal changes nothing.
+- A receipt is for the place's pay plus its reward, which is the figure that `look` is given for that place at that moment.
+- A table begins with no rewards, and each season uses its table's rewards. They never change during a season, and between seasons they change only when someone sets one.
+- A reward of 0 to 30 coins is accepted exactly when it's between seasons, the place is below the rim, and every deeper delivery would still pay more than every shallower one. That goes for lowering or removing a reward too.
+- A new reward replaces that place's old one, and changes nothing else. A refusal changes nothing.
 
 **Stores and coins**
 - A store has the price that its owner last named there, and nothing else changes it.
@@ -112,29 +113,31 @@ These hold for every call that returns.
 
 **Getting home**
 - The game finds a carrier stranded exactly when no route home works with the feed in the stores. That covers routes of any length, including those that go downhill first or ferry feed between stores. It ignores prices, the days left and the load limit, so none of those can get anyone called stranded.
-- Otherwise it finds a shortest way home, which the mule can follow within its load once a given number of sacks have gone, if nobody else takes the feed. No way that's just as short works with fewer gone, whatever is bought along it.
+- Otherwise it finds a shortest way home, and how many sacks must be abandoned to make room for its feed. That way works if nobody else takes the feed, and no way that's just as short keeps more sacks.
 - A warning names just the places with feed on that way.
 - A carrier who is called safe can get home without any store.
-- A move's events name every player who has just become stranded, at risk or safe, and call nobody so wrongly.
-- A step is held back for stranding exactly when it would leave no route home and wasn't insisted on.
+- The news of a move names everyone still playing who has just become stranded, at risk or safe, and is never wrong about which.
+- A step is held back for stranding exactly when it would leave no route home and you didn't add `anyway`.
 
 **Turns**
-- A client's move is accepted exactly when it's their turn and the rules in src/game_rules.stet allow it. It does what they asked and leaves rivals' mules alone, and a refused move changes nothing.
-- A whole move passes the turn to the next carrier who is still playing, and so does leaving on your turn. The season lasts 30 days, unless every person leaves.
-- Between one command and the next, the turn is always that of a person at the table. Bots' turns pass over no person's, and leave people's mules alone. Only passing it on restarts its clock, and a check of the clock skips it exactly when it has kept another person waiting for two minutes, or its player is away and another person at the table isn't. A skip is a `wait`, and unseats nobody.
-- A player is away exactly when two of their turns have run out in one season, and the table hasn't heard from them since the first. A new season clears that. Hearing from them changes nothing else. A bot is never away.
+- Your move is accepted exactly when it's your turn and the rules allow it (they're in src/game_rules.stet). It does what you asked and leaves rivals' mules alone, and a refused move changes nothing.
+- Every move but `pack`, `buy` and `abandon` passes the turn to the next carrier who is still playing, and so does leaving on your turn. The season lasts 30 days, unless every person leaves.
+- During a season, the table only ever waits for a person who is seated. Bots never take a person's turn, or touch their mule.
+- A turn's clock restarts only when the turn passes on.
+- When the clock is checked, your turn is skipped exactly when you've kept another person waiting for two minutes, or you're away and another person at the table isn't. A skip is a `wait`, and you keep your seat.
+- You're away exactly when two of your turns have run out since the season began, or since your last line if that's later. Coming back changes nothing else, and a bot is never away.
 
 **Bots**
 - A bot is seated or dismissed only between seasons, and a person is never dismissed. The season and the bots go when the last person leaves.
-- A bot's moves go through the same rules as a person's, and none that it makes is refused. It tries a trip's moves on a copy of the game first.
-- A bot's own turn never strands it. If it could get home by day 30 with the feed on the trail, it still can after its turn.
+- A bot's moves go through the same rules as a person's, and none that it makes is refused.
+- A bot's own turn never strands it. If it could get home by day 30 with the feed on the trail, it still can after its turn. On a trip, it makes sure of this and the next rule by trying each turn on a copy of the game, and it heads home if the turn won't do.
 - If a fair bot could get home by then on its own oats, it still can after its turn. It buys a rival's only at a moment when it can't.
-- A ruthless bot's search finds a purchase that strands a rival who is still playing, for less than their receipts, exactly when there is one, and finds the cheapest. That it then begins its turn with it is only tested.
+- If one purchase that fits on its mule would strand a rival who is still playing, for less than their receipts, a ruthless bot finds the cheapest such purchase. Otherwise it finds none. That it then begins its turn with it is only tested.
 - A stranded bot stays where it is for three turns in a row, and is towed on the fourth, unless that's after day 25.
 
 ### Where the proofs stop
 
-They cover one table, from a parsed move to the game's new state and its list of events. They take the map, the pay and numbers such as the load of 12 from the code, and tests hold those to this page.
+They cover one table, from a command that has been understood to its effect on the game. They take the map, the pay and numbers such as the load of 12 from the code, and tests hold those to this page.
 
 The rest is only tested:
 - parsing, so that the price or reward you type is the one that the game is given
@@ -143,10 +146,12 @@ The rest is only tested:
 - joining and starting, who hears what, and giving up a seat when a connection ends
 - that the table hears of every line that isn't blank, and is told who is away or back
 - that only someone seated can set a reward, and that rewards go with their table
-- what bots earn, that rewards sway their trips, that no two play alike, and that five of them move in under half a second
+- what bots earn, that rewards sway their trips, that no two fair bots make all the same deliveries on the same days, and that five of them move in under half a second
 - that the clocks are checked every second, and the limits on a connection
 - that the prompt says how much to buy, when buying all that fits would spoil the way home
-- that a real mule's own purchases and steps follow the way home with that many sacks gone, and no way as short with fewer, which the proof works out on a model of one
+- that typing the purchases and steps of the way home gets you there, with no more sacks abandoned than need be. The proof uses a simpler model of a mule
+
+How a bot plays is proved one turn at a time. That the table remembers a bot from one turn to the next isn't proved. Tests show that it keeps a bot's temper and its trip, but none counts a stranded bot's three turns at a table.
 
 It isn't proved that a call ends or doesn't panic. Indexes and arithmetic that aren't proved safe are checked at run time, as are that a seat exists and that a client sits down only once. A failure there ends only that connection, or that attempt to skip a turn. That goes for a bot's turn too, which is part of the line or the skip before it.
 
