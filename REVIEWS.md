@@ -1,5 +1,30 @@
 # Reviews
 
+## 2027-01-08, second review, at e481612
+
+I found no new bug. The code hasn't changed since the review below, so its bug and its five points are still open. I ran its input again, and gus still packs for juniper.
+
+### For the owner to decide
+
+Neither is counted as a bug. Both fall under README.md's warning about strangers, and its advice to choose a table name of your own.
+
+1. **A stranger who keeps reconnecting can flood a player off the server.** The limit of 20 lines a second is for each connection, and a new one may send 100 at once. Between seasons, a stranger joined ann's table, seated and dismissed a bot 49 times, quit, and did it again, one connection at a time. Ann was reading at 1 Mbit/s. In under four seconds she got `You fell too far behind. Goodbye.`, and lost her seat. This was on loopback, where reconnecting is far quicker than on a real network. A player who read at full speed stayed, though she was sent 29 MB in five seconds.
+2. **One player alone can keep everyone else from the default table.** After `join ann` and `start`, anyone else's plain `join bob` is refused, with a hint to name another table. The only person at a table is never skipped, so that lasts until she finishes, leaves or is silent for an hour. README.md's two sample games both leave the default table like that.
+
+### What I tried
+
+All of it was on the built server, over TCP, and mostly where the review below says that it didn't look.
+
+- **Spoiling bots' trips.** About 21,000 seasons in which people sought out bots' feed and bought it, checked against a model that I wrote separately. They held about 3,100 tows of bots, 7,400 ambushes and 10,700 purchases from a rival by a fair bot. A bot that stayed stranded was towed on its fourth turn, and never after day 25. Each ambush was the cheapest, none was missed, and no fair bot bought while its own oats would do.
+- **The way home,** in the same seasons. About 350,000 prompts showed one, of which 5,100 needed a sack abandoned, 19,400 were longer than the straight climb, and 25 said how much to buy. Their lengths, sacks and first purchases were right, and so were the warnings of the season's end.
+- **The hour of silence, on the real clock.** It closed a visitor, a lone player, and an away player who was being sent news all the while. That player's turn passed on, and they stayed in the scores. A line whose halves were sent 25 minutes apart worked.
+- **"A table with no rewards plays just as before."** 3,160 seasons with bots gave the same text as the server at ccd3947, before rewards. In half of them, rewards had been set and then removed.
+- **The worst rewards for bots.** A search over sets of any size, in about 185,000 seasons, got a lone bot of either kind no lower than 131 coins, and the poorest of five no lower than 108. A search for two that make all the same deliveries on the same days found none.
+- **Coming and going.** Sixty clients at once shared twelve tables for four minutes, and left about 5,700 times during a season, by `leave`, `quit`, hanging up, half a line or too long a line. No table stalled, and the scores were in the right order. At 3,000 tables, one of two players hung up at the same moment, and each of the others got their turn.
+- **Long and odd connections.** Two tables played 1,550 seasons each over 40 minutes, and the server stayed under 4 MB. I also tried CRLF, closing the sending side after a pasted season, lines after `quit`, and names such as `from` and `ruthless`.
+
+Not seen: no bot ever had to abandon a sack, here or in the review below, so that rests on its tests and proofs.
+
 ## 2027-01-08, at 7beb8b0
 
 One small bug, in how bots choose their mail. I found none in oats, coins, rewards, stranding or turns.
