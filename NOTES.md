@@ -1,7 +1,7 @@
 # Notes
 
 ## Open questions about the spec
-Should a reward be able to make a place pay as much as a deeper one? The ticket for rewards allows 0 to 30 coins at any place, but SPEC.md pays most for the deepest deliveries, and the ticket doesn't lift rule 5. So the rule stands, and just the rewards that would break it are refused. With no other rewards, that allows up to 2 coins at depth 1, 4 at depth 2, 9 at depth 3, 17 at depth 4 and 30 at the bottom. If every reward up to 30 should be accepted, rule 5 has to speak of pay before rewards.
+None.
 
 ## Rules that must always hold
 1. Every oat issued is on a mule, in a store or eaten.
