@@ -1,4 +1,5 @@
 // These tests run the real main on a simulated network and clock.
+import net
 import tasks
 import server/scenarios { checkpoint, close, send_sigterm, wait, write_bytes, write_bytes_until }
 
@@ -332,6 +333,55 @@ test "a flood of commands is slowed, and none is lost" with scenarios {
     expect heard.bytes() == "ann packs no mail, leaving room for 12 oats.\n".repeat(300)
     elapsed_ms = checkpoint().at - since.at
     expect elapsed_ms > 8000
+  })
+}
+
+// Reads 125,000 bytes a second until the text has arrived, the server hangs up or it goes quiet.
+fn read_slowly(socket: net.Conn, until: Str) -> Text {
+  var heard = List<u8>()
+  while not heard.last_items(2000).contains(until)
+      and net.read_or_idle(socket, edit heard, 1250, 5s) is :ok(count) {
+    _ = tasks.sleep(8us * count)
+  }
+
+  heard.utf8_lossy()
+}
+
+// For five seconds, keeps connecting to send the lines and quit. Work takes no time in a scene, so
+// this pauses after every hundred lines.
+fn flood(name: Str, lines: Str, pause: Duration) {
+  visit = "join {name}\n{lines}quit\n"
+  end = Clock.monotonic() + 5s
+  while Clock.monotonic() < end {
+    for _ in 0..100 / visit.count("\n") {
+      socket = net.connect("127.0.0.1", 8090)
+      socket.add(visit.bytes)
+      while socket.next() is not none {}
+    }
+
+    _ = tasks.sleep(pause)
+  }
+}
+
+test "strangers who keep reconnecting don't cost a slow reader her seat" with scenarios {
+  set_time_limit(120s)
+  strangers = each(1, 4)
+  lines = each("bot zed\ndismiss zed\n".repeat(49), "reward bottom 1\n".repeat(98), "")
+  with_server(() => {
+    ann = net.connect("127.0.0.1", 8090)
+    ann.add("join ann\n".bytes)
+    _ = read_slowly(ann, "ann sits down.")
+    (heard, _) = tasks.all(
+      () => read_slowly(ann, "Day 1 of 30: your turn, ann."),
+      () => {
+        _ = tasks.map_index(strangers, i => flood("stranger{i}", lines, 20ms * strangers))
+        ann.add("look\nstart\n".bytes)
+      },
+    )
+
+    expect not heard.contains("too far behind")
+    expect heard.lines().any(line => line.starts_with("Seated: ann"))
+    expect heard.contains("The season begins. Order of play: ann")
   })
 }
 
