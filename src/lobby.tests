@@ -70,3 +70,48 @@ test "however clients come and go, each hears their own table and no other" (see
 fn Lobby.boards(self) -> List<Text?> {
   table_names.map(name => @parties.get(name).map(seated => seated.look() + seated.map()))
 }
+
+// Names are as long as they can be, since that makes the most news.
+fn with_longest_names(order: Command, id: ClientId) -> Command {
+  match order {
+    :join(_, _) => :join(id.zero_pad(16), "canyon")
+    :bot(name, temper) => :bot((name.size % 4).zero_pad(16), temper)
+    :dismiss(name) => :dismiss((name.size % 4).zero_pad(16))
+    else => order
+  }
+}
+
+// Each visitor joins ann's table, gives the same orders, and hangs up once `crowd` more have come.
+// Ann reads 125 bytes a millisecond, and no network holds any for her.
+test "whatever visitors keep doing between seasons, a slow reader stays within her outbox" (
+  orders: List<Command>,
+  seed: u32,
+) with Shared = new() {
+  var rng = random.new(seed), visitors = List<ClientId>(), unread = 0
+  crowd = rng.below(7)
+  ann = shared_state.change(Shared, (lobby, _) => lobby.connect())
+  shared_state.change(Shared, (lobby, tx) => lobby.run(edit tx, ann, :join("ann", "canyon")))
+  visit: List<Command> = [:join("", "")] + orders.first_items(6)
+  for _ in 0..800 {
+    id = shared_state.change(Shared, (lobby, _) => lobby.connect())
+    visitors.push(id)
+    for order in visit {
+      shared_state.change(Shared, (lobby, tx) => {
+        lobby.run(edit tx, id, with_longest_names(order, id))
+      }) catch _ {}
+    }
+
+    if visitors.size > crowd {
+      gone = visitors.remove(0)
+      shared_state.change(Shared, (lobby, tx) => lobby.disconnect(edit tx, gone))
+    }
+
+    unread += shared_state.change(Shared, (lobby, _) => lobby.take_outbox(ann)).text.size
+    expect unread <= max_outbox_size
+    if rng.chance(0.005) {
+      ms = rng.below(1 << rng.below(12))
+      _ = tasks.sleep(1ms * ms)
+      unread = max(unread - 125 * ms, 0)
+    }
+  }
+}
