@@ -22,6 +22,7 @@ None.
 16. My delivery pays just what `look` showed for that place at that moment.
 17. Rewards never change during a season.
 18. A table with no rewards plays just as it would if there were no such thing.
+19. Nothing that others type or do between seasons costs me my seat, if I read at 1 Mbit/s.
 
 ## Other rules that a player would notice
 - A buyer may go into debt. The owner is paid in full at once, and keeps the payment even if the debt is never made good.
@@ -47,6 +48,7 @@ None.
 - Nobody can join a table during its season. Anyone seated can start one.
 - Names of players and tables are up to 16 letters or digits, and case is ignored everywhere.
 - A connection is closed after an hour of silence, a line over 1,024 bytes, or 64 KB of backed-up output. After a burst of 100 lines, it's slowed to 20 a second.
+- Only accepted lines count toward a table's limit on changes, and a line that's wrong in some other way gets that refusal instead. While a stranger keeps a table busy, its own players' changes are refused too.
 - Between seasons, anyone seated can seat or dismiss any bot. A bot takes the next of the six seats, under the usual rules for names, and stays for later seasons. The table goes with its last person, and so do its season and its bots.
 - A bot is marked `(bot)` or `(ruthless bot)` in the roster, in `look`'s list of carriers and in the score lines, and nowhere else. Its turn is announced like anyone's.
 - Bots move before the next line is handled, in under half a second even if there are five.

@@ -11,6 +11,8 @@ Connect with any line-by-line client, such as `nc 127.0.0.1 9000`. Type `join NA
 
 There are no accounts or passwords. One person with two seats can hand themselves coins, and anyone who knows a table's name can sit at it or pester it. So friends should choose a table name of their own.
 
+So that nobody can be flooded out of their seat, a table takes at most 120 changes at once between seasons, and then 30 a second, from all connections together. A change is a `join`, `bot`, `dismiss` or `reward`. One too many does nothing, and only its typist is told: `That table is busy. Try again in a moment.` No other command is held back, and nor is any other table.
+
 ## Playing
 
     depth 0           rim
@@ -101,7 +103,7 @@ These hold for every call that returns.
 **Rewards**
 - A receipt is for the place's pay plus its reward, which is the figure that `look` is given for that place at that moment.
 - A table begins with no rewards, and each season uses its table's rewards. They never change during a season, and between seasons they change only when someone sets one.
-- A reward of 0 to 30 coins is accepted exactly when it's between seasons, the place is below the rim, and every deeper delivery would still pay more than every shallower one. That goes for lowering or removing a reward too.
+- Unless the table is busy, a reward of 0 to 30 coins is accepted exactly when it's between seasons, the place is below the rim, and every deeper delivery would still pay more than every shallower one. That goes for lowering or removing a reward too.
 - A new reward replaces that place's old one, and changes nothing else. A refusal changes nothing.
 
 **Stores and coins**
@@ -148,6 +150,7 @@ The rest is only tested:
 - that only someone seated can set a reward, and that rewards go with their table
 - what bots earn, that rewards sway their trips, that no two fair bots make all the same deliveries on the same days, and that five of them move in under half a second
 - that the clocks are checked every second, and the limits on a connection
+- the limit on a table's changes, that a change which it refuses is undone, and that it keeps strangers from flooding out someone who reads at 1 Mbit/s
 - that the prompt says how much to buy, when buying all that fits would spoil the way home
 - that typing the purchases and steps of the way home gets you there, with no more sacks abandoned than need be. The proof uses a simpler model of a mule
 
@@ -168,5 +171,5 @@ It isn't proved that a call ends or doesn't panic. Indexes and arithmetic that a
 | trip, homeward | the trips that a bot chooses among, and how it gets home when one is spoiled |
 | command, news, view | what players type and read |
 | party, party_rules | one table's players and clock, and the rules that they're proved to follow |
-| lobby | all tables and outboxes |
+| lobby | all tables, the limit on their changes, and outboxes |
 | talk, main | one connection, and the listener |

@@ -1,4 +1,5 @@
 // What all connections share: the tables, and what each client has yet to be sent.
+import rate_limit { Bucket, BucketLimit }
 import shared_state { SharedState, Table, Tx, Visitor }
 import tasks
 import ./command { Command }
@@ -7,6 +8,11 @@ import ./view
 
 const max_outbox_size = 64 << 10  // A client that falls further behind than this is disconnected.
 pub const output_added = tasks.Notify.new()
+
+// How fast a table can be changed between seasons, by all connections together. A change is under
+// 300 bytes of news, counting the leaving that follows a join, so a burst fits in an outbox. It's
+// above the pace of one connection, which is only ever slowed.
+const table_pace = BucketLimit { n: 30, per: 1s, burst: 120 }
 
 // If `is_last` is set, the client's connection ends once the text is sent.
 pub data Outbox { text: Text = "", is_last: Bool = false }
@@ -17,13 +23,15 @@ pub shared port Shared = SharedState<Lobby>
 
 pub type Lobby {
   clients: Table<ClientId, Client> = Table(),
-  parties: Table<Text, Party> = Table(),  // by table name; a party goes with its last person
+  parties: Table<Text, Party> = Table(),      // by table name; a party goes with its last person
+  allowances: Table<Text, Bucket> = Table(),  // what each party has left of `table_pace`
   last_id: ClientId = 0,
 }
 
 fn Lobby.visit_tables(edit self, edit visitor: Visitor) {
   @clients.visit(edit visitor)
   @parties.visit(edit visitor)
+  @allowances.visit(edit visitor)
 }
 
 pub fn new() -> SharedState<Lobby> { shared_state.new(Lobby {}, Lobby.visit_tables) }
@@ -57,6 +65,18 @@ fn Lobby.post(edit self, edit tx: Tx, messages: [Message]) {
   for message in messages { @tell(edit tx, message.to, message.text) }
 }
 
+// Posts the news of a change to the client's table between seasons. If that table has had too many,
+// this fails, which undoes the change.
+fn Lobby.post_change(edit self, edit tx: Tx, id: ClientId, messages: [Message]) {
+  now = Clock.monotonic()
+  edit allowance = @allowances.get_or_insert(@table_of(id), Bucket.full(table_pace, now))
+  if allowance.try_take(table_pace, now) is :wait(_) {
+    fail Refused { text: "That table is busy. Try again in a moment.\n" }
+  }
+
+  @post(edit tx, messages)
+}
+
 pub fn Lobby.hear_from(edit self, edit tx: Tx, id: ClientId) {
   table_name = @clients.at(id).table_name else return
   if not @parties.at(table_name).has_missed_turns(id) { return }  // An edit would copy the party.
@@ -66,10 +86,11 @@ pub fn Lobby.hear_from(edit self, edit tx: Tx, id: ClientId) {
 pub fn Lobby.run(edit self, edit tx: Tx, id: ClientId, order: Command) {
   match order {
     :join(name, table_name) => @join(edit tx, id, name, table_name)
-    :bot(name, temper) => @post(edit tx, @parties.at_to_edit(@table_of(id)).seat_bot(name, temper))
-    :dismiss(name) => @post(edit tx, @parties.at_to_edit(@table_of(id)).dismiss(name))
+    :bot(name, temper) =>
+      @post_change(edit tx, id, @parties.at_to_edit(@table_of(id)).seat_bot(name, temper))
+    :dismiss(name) => @post_change(edit tx, id, @parties.at_to_edit(@table_of(id)).dismiss(name))
     :reward(place, reward) =>
-      @post(edit tx, @parties.at_to_edit(@table_of(id)).set_reward(id, place, reward))
+      @post_change(edit tx, id, @parties.at_to_edit(@table_of(id)).set_reward(id, place, reward))
     :leave => @leave(edit tx, id, @table_of(id))
     :start => @post(edit tx, @parties.at_to_edit(@table_of(id)).start(Clock.monotonic()))
     :act(action) =>
@@ -99,12 +120,16 @@ fn Lobby.join(edit self, edit tx: Tx, id: ClientId, name: Str, table_name: Str) 
   if client.table_name is not none { fail Refused { text: "You already have a seat.\n" } }
   messages = @parties.get_or_insert(table_name, Party()).join(id, name)
   client.table_name = table_name
-  @post(edit tx, messages)
+  @post_change(edit tx, id, messages)
 }
 
 fn Lobby.leave(edit self, edit tx: Tx, id: ClientId, table_name: Str) {
   @post(edit tx, @parties.at_to_edit(table_name).leave(id, Clock.monotonic()))
-  if @parties.at(table_name).is_empty() { @parties.remove(table_name) }
+  if @parties.at(table_name).is_empty() {
+    @parties.remove(table_name)
+    @allowances.remove(table_name)
+  }
+
   @clients.at_to_edit(id).table_name = none
 }
 

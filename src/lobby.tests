@@ -6,7 +6,7 @@ test "nothing is kept once everyone has gone" {
   for id in ids { lobby.run(edit tx, id, :join("p{id}", "canyon")) }
   lobby.run(edit tx, ids[0], :start)
   for id in ids { lobby.disconnect(edit tx, id) }
-  expect lobby.clients.is_empty() and lobby.parties.is_empty()
+  expect lobby.clients.is_empty() and lobby.parties.is_empty() and lobby.allowances.is_empty()
 }
 
 test "the outbox of a client that doesn't read stops growing" {
@@ -89,11 +89,11 @@ test "whatever visitors keep doing between seasons, a slow reader stays within h
 ) with Shared = new() {
   var rng = random.new(seed), visitors = List<ClientId>(), unread = 0
   crowd = rng.below(7)
-  ann = shared_state.change(Shared, (lobby, _) => lobby.connect())
-  shared_state.change(Shared, (lobby, tx) => lobby.run(edit tx, ann, :join("ann", "canyon")))
+  ann = connect()
+  expect type_line(ann, "join ann") is none
   visit: List<Command> = [:join("", "")] + orders.first_items(6)
   for _ in 0..800 {
-    id = shared_state.change(Shared, (lobby, _) => lobby.connect())
+    id = connect()
     visitors.push(id)
     for order in visit {
       shared_state.change(Shared, (lobby, tx) => {
@@ -106,7 +106,7 @@ test "whatever visitors keep doing between seasons, a slow reader stays within h
       shared_state.change(Shared, (lobby, tx) => lobby.disconnect(edit tx, gone))
     }
 
-    unread += shared_state.change(Shared, (lobby, _) => lobby.take_outbox(ann)).text.size
+    unread += heard_by(ann).size
     expect unread <= max_outbox_size
     if rng.chance(0.005) {
       ms = rng.below(1 << rng.below(12))
@@ -114,4 +114,78 @@ test "whatever visitors keep doing between seasons, a slow reader stays within h
       unread = max(unread - 125 * ms, 0)
     }
   }
+}
+
+const busy = "That table is busy. Try again in a moment.\n"
+
+fn connect() -> ClientId { shared_state.change(Shared, (lobby, _) => lobby.connect()) }
+
+fn heard_by(id: ClientId) -> Text {
+  shared_state.change(Shared, (lobby, _) => lobby.take_outbox(id)).text
+}
+
+// Returns the refusal, if there is one.
+fn type_line(id: ClientId, line: Str) -> Text? {
+  order = command.parse(line)
+  shared_state.change(Shared, (lobby, tx) => lobby.run(edit tx, id, order)) catch refusal {
+    return refusal.text
+  }
+
+  none
+}
+
+// Sets a reward until the table is busy, and returns how many times it could.
+fn use_up_allowance(id: ClientId) -> Int {
+  var count = 0
+  while count < 1000 and type_line(id, "reward bottom 1") is none { count += 1 }
+  count
+}
+
+test "a table takes 120 changes at once and then 30 a second, and refused lines don't count"
+    with Shared = new() {
+  (ann, eve) = (connect(), connect())
+  expect type_line(ann, "join ann") is none
+  for _ in 0..200 {
+    expect type_line(eve, "join ann") is some(refusal) and refusal != busy
+  }
+
+  expect use_up_allowance(ann) == 119
+  _ = tasks.sleep(1s)
+  expect use_up_allowance(ann) == 30
+}
+
+test "a busy table refuses a change, which nobody hears of and which can be tried again"
+    with Shared = new() {
+  (ann, bob, eve) = (connect(), connect(), connect())
+  for (id, line) in [(ann, "join ann"), (ann, "bot cy"), (bob, "join bob")] {
+    expect type_line(id, line) is none
+  }
+
+  _ = use_up_allowance(bob)
+  for id in [ann, bob, eve] { _ = heard_by(id) }
+  (typist, line) =
+    each((eve, "join eve"), (bob, "bot di"), (bob, "dismiss cy"), (ann, "reward e 5"))
+  before = shared_state.read(Shared, lobby => copy lobby.parties.at("canyon"))
+  expect type_line(typist, line) == busy
+  expect shared_state.read(Shared, lobby => copy lobby.parties.at("canyon")) == before
+  for id in [ann, bob, eve] { expect heard_by(id) == "" }
+
+  _ = tasks.sleep(34ms)
+  expect type_line(typist, line) is none
+}
+
+test "a busy table holds back nothing else, and no other table" with Shared = new() {
+  (ann, bob, cat, dan) = (connect(), connect(), connect(), connect())
+  for id in [ann, bob, cat] { expect type_line(id, "join p{id}") is none }
+  _ = use_up_allowance(ann)
+  for (id, lines) in [
+    (bob, "leave"),
+    (cat, "quit"),
+    (ann, "look,map,rules,help,start,pack j,go j"),
+    (dan, "join dan mesa,bot cy,reward bottom 5,start"),
+  ] {
+    for line in lines.split(',') { expect type_line(id, line) is none }
+  }
+
+  expect type_line(ann, "bot cy") == "Bots can only sit down between seasons.\n"
 }

@@ -385,6 +385,56 @@ test "strangers who keep reconnecting don't cost a slow reader her seat" with sc
   })
 }
 
+test "a flood at one table doesn't slow or refuse a line at another" with scenarios {
+  with_server(() => {
+    _ = send("ann", "join ann\n")
+    _ = tasks.all(
+      () => flood("eve", "bot zed\ndismiss zed\n".repeat(49), 100ms),
+      () => {
+        _ = tasks.sleep(1s)
+        lines = "join bob mesa\nbot cy\nreward bottom 5\nstart\n"
+        heard = write_bytes("bob", lines, 20ms).bytes()
+        expect heard.contains("Order of play: bob, cy.\n") and heard.contains("Rewards: bottom +5.")
+      },
+    )
+  })
+}
+
+test "six friends on one machine set up a table without meeting its limit" with scenarios {
+  with_server(() => {
+    replies = tasks.map_index(6, i => send("p{i}", "join p{i}\n"))
+    for i, reply in replies { expect reply.contains("p{i} sits down.") }
+
+    rewards = "b n d e c t m s f j o".words().map(place => "reward {place} 1\n").join("")
+    heard = write_bytes("p0", "{rewards}start\n", 20ms).bytes().utf8_lossy()
+    expect heard.count("p0 sets the reward") == 11 and heard.contains("The season begins.")
+  })
+}
+
+test "one connection alone is slowed, and never finds its table busy" with scenarios {
+  with_server(() => {
+    _ = send("ann", "join ann\n")
+    lines = "reward bottom 1\n".repeat(400)
+    heard = write_bytes_until("ann", lines, 20s, reply => reply.bytes().lines().size == 400)
+    expect heard.bytes() == "ann sets the reward at bottom to 1 coin.\n".repeat(400)
+  })
+}
+
+test "a client that stops reading is closed, and loses its seat" with scenarios {
+  with_server(() => {
+    for name in ["ann", "bob"] { _ = send(name, "join {name}\n") }
+    lines = "bot zed\ndismiss zed\n".repeat(50)
+    var heard = ""
+    for _ in 0..40 {
+      heard.add(send("bob", lines))
+      wait(5s)
+    }
+
+    expect heard.contains("ann leaves the table.\n")
+    expect write_bytes("ann", "", 1s).is_closed()
+  })
+}
+
 test "of clients that join at once, one gets the name" with scenarios {
   with_server(() => {
     replies = simulate(only: [], () => tasks.map_index(3, i => send("client-{i}", "join ann\n")))
