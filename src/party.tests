@@ -241,3 +241,49 @@ test "bots move as soon as a person leaves on their turn, and anyone can dismiss
   expect heard_by(bob, messages).contains("Seated: bob, cy (ruthless bot). ")
   expect heard_by(bob, party.dismiss("cy")) == "cy leaves the table.\n"
 }
+
+// Ann starts a season with these fair bots and rewards.
+fn started_with(bots: Str, rewards: [(Place, Reward)] = []) -> Party {
+  var party = Party()
+  _ = party.join(ann, "ann")
+  for name in bots.words() { _ = party.seat_bot(name, :fair) }
+  for (place, coins) in rewards { _ = party.set_reward(ann, place, coins) }
+  _ = party.start(noon)
+  party
+}
+
+// Ann waits out that season. Returns what she hears after her move on each day.
+fn wait_out_season(bots: Str, rewards: [(Place, Reward)] = []) -> Map<Int, Text> {
+  var party = started_with(bots, rewards), days = Map<Int, Text>()
+  for day in 1..=30 { days[day] = heard_by(ann, party.act(ann, :wait, noon)) }
+  days
+}
+
+// The text between the first `from` and the next `to`.
+fn between(text: Str, from: Str, to: u8) -> Text {
+  (text.cut_text(from).1 else panic("it isn't in the text")).cut(to).0
+}
+
+test "a bot doesn't pack its rival's mail for a supply trip" {
+  rewards: List<(Place, Reward)> =
+    each([(:narrows, 17)], [(:narrows, 14)], [(:bottom, 19), (:narrows, 22)])
+  days = wait_out_season("cy di ed flo gus", rewards)
+  for name in ["cy", "gus"] {
+    expect days[11].contains("{name} brings the season's first mail to bottom")
+  }
+
+  mail = between(days[17], "gus packs ", '\n')
+  expect mail != between(days[17], "cy packs ", '\n') or mail.starts_with("no mail")
+  for name in ["cy", "di", "ed", "flo", "gus"] {
+    expect between(days[30], "  {name} (bot): ", ' ').to_int() is some(coins) and coins >= 60
+  }
+}
+
+test "with no rewards, a lone bot makes its usual deliveries" {
+  days = wait_out_season("cy")
+  expect days.filter_map((day, heard) => {
+    if heard.contains(" brings ") { "{between(heard, "first mail to ", ':')} {day}" } else { none }
+  }) == ["bottom 11", "overlook 18", "terrace 24", "dunes 26"]
+
+  expect days[30].contains("\n  cy (bot): 142 coins\n")
+}
