@@ -22,9 +22,15 @@ fn type_lines(edit season: Game, seat: Seat, lines: Str) -> ignorable Text {
 
 // Returns the season at ann's turn on that day. Each has typed their lines, and then waited. Bob
 // plays only if he has any.
-fn season_after(hers: Str, its: Str, day: Int, his: Str = "") -> Game {
+fn season_after(
+  hers: Str,
+  its: Str,
+  day: Int,
+  his: Str = "",
+  rewards: Rewards = Rewards(),
+) -> Game {
   names: List<Text> = if his == "" { ["ann", "cy"] } else { ["ann", "cy", "bob"] }
-  var season = Game(names)
+  var season = Game(names, rewards)
   var scripts = [hers, its, his].map(lines => lines.split(',').list())
   while season.day < day and season.turn is some(seat) {
     type_lines(
@@ -396,4 +402,66 @@ test "with any rewards, bots earn what they should, and no two deliver alike" (s
     expect seat == person
       or (mule.coins >= (if count == 1 { 110 } else { 60 }) and mule.receipts == 0)
   }
+}
+
+const first_goals: List<Place> = [:bottom, :bottom, :narrows, :dunes, :dunes, :bottom]
+
+test "with any rewards, no bot past its first goal packs the mail of one that has delivered alike" (
+  seed: u32,
+) {
+  var rng = random.new(seed)
+  rewards = random_rewards(edit rng)
+  var season = Game(List.filled_by(6, seat => "p{seat}"), rewards)
+  var bots = first_goals.map(_ => Bot(Temper.all[rng.below(2)]))
+  var delivered = first_goals.map(_ => Set<Place>())
+  while season.turn is some(seat) {
+    report = bots[seat].take_turn(edit season, seat)
+    mule = season.canyon.carriers[seat]
+    if report.contains(" brings ") { delivered[seat].add(mule.place) }
+    if rewards == Rewards() or not delivered[seat].has(first_goals[seat]) { continue }
+    if not report.contains(" packs mail ") { continue }
+    for rival, other in season.canyon.carriers {
+      expect rival == seat
+        or delivered[rival] != delivered[seat]
+        or Set.of(other.sacks) != Set.of(mule.sacks)
+    }
+  }
+}
+
+// Ann and cy are back at the rim from the bottom. Each may also have delivered to juniper and
+// overlook, and they've made the same deliveries, but in any order.
+fn after_same_deliveries(edit rng: random.Rng, rewards: Rewards) -> Game {
+  short = rng.sample(["j", "o"], rng.below(3)).map(to => "pack {to},go {to},deliver,go rim")
+  var trips = short + ["{to_the_bottom},go d,go t,go s,buy 3,go o,go rim"]
+  hers = trips.join(",")
+  rng.shuffle(edit trips)
+  season_after(hers, trips.join(","), 17 + 3 * short.size, rewards: rewards)
+}
+
+// Ann packs these sacks and waits, or else leaves. Returns those that cy then sets out with.
+fn packed_after(start: Game, sacks: [Place], temper: Temper, leaves: Bool = false) -> List<Place> {
+  var season = start, bot = Bot(temper)
+  _ = season.play(ann, :pack(sacks))
+  if leaves { season.retire(ann) }
+  _ = bot.play_days(edit season, 1)
+  season.canyon.carriers[cy].sacks
+}
+
+test "a person who has delivered alike and packs a bot's mail first makes it pack something else" (
+  seed: u32,
+) {
+  var rng = random.new(seed)
+  rewards = random_rewards(edit rng)
+  temper = Temper.all[rng.below(2)]
+  var season = after_same_deliveries(edit rng, rewards)
+
+  // No trip takes three sacks, so this is the bot's free choice. Empty hands don't sway it either.
+  var wanted = packed_after(season, [:mine, :spring, :fort], temper)
+  expect packed_after(season, [], temper) == wanted
+
+  // Abandoning a sack isn't a delivery.
+  if rng.chance(0.3) and not wanted.has(:echo) { type_lines(edit season, ann, "pack e,abandon e") }
+  rng.shuffle(edit wanted)
+  packed = packed_after(season, wanted, temper, leaves: rng.chance(0.2))
+  expect (Set.of(packed) == Set.of(wanted)) == (wanted.is_empty() or rewards == Rewards())
 }
