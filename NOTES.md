@@ -23,6 +23,7 @@ None.
 17. Rewards never change during a season.
 18. A table with no rewards plays just as it would if there were no such thing.
 19. Nothing that others type or do between seasons costs me my seat, if I read at 1 Mbit/s.
+20. At a table with rewards, a bot past its first goal never packs just the sacks of a rival who has made the same deliveries.
 
 ## Other rules that a player would notice
 - A buyer may go into debt. The owner is paid in full at once, and keeps the payment even if the debt is never made good.
@@ -62,4 +63,4 @@ None.
 - `reward rim 0` is refused like any reward there. Setting a reward to what it already is, even 0, is accepted and announced.
 - The map's line of rewards is never wrapped, and someone who isn't seated sees none.
 - Bots count rewards in what a trip would earn. A bot's first goal still depends only on its seat.
-- At a table with rewards, a bot that is past its first goal doesn't choose just the sacks that a rival is carrying, if the two have made the same deliveries so far. That keeps two bots from playing alike.
+- Rule 20 keeps two bots from playing alike. It covers every trip, even one to stock the trail, and rivals who have left. Packing no mail is never copying. The order of sacks or deliveries doesn't matter, and abandoning a sack isn't a delivery.

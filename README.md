@@ -86,7 +86,7 @@ A bot is a carrier that the server plays. To start a season against one, type:
 - Between seasons, anyone seated can type `bot NAME`, `bot NAME ruthless` or `dismiss NAME`. A bot takes one of the six seats, stays for later seasons, and can win. The table and its bots go when the last person leaves.
 - Bots make only moves that you could type. They move at once, so you can paste lines ahead, and they don't count for the clock.
 - They stock the trail at 10 coins an oat, and race you for first deliveries. Left alone, one earns about 140 coins.
-- They count rewards when they choose their trips, though the first place that a bot makes for depends only on its seat.
+- They count rewards when they choose their trips, though the first place that a bot makes for depends only on its seat. After that, at a table with rewards, it never packs just the sacks of a rival who has made the same deliveries.
 - A *fair* bot relies on its own oats, and takes them back even if you're counting on them. It buys yours only when someone has bought its feed, and what's left can't get it home in time.
 - A *ruthless* bot also buys from anyone when that suits its trip. If one purchase would strand a rival for less than their receipts, it begins its turn with the cheapest such purchase.
 - A bot never strands itself or leaves itself too few days, but your purchase can. It then gets home on anyone's feed if it can, abandoning sacks as needed. If it's stranded, it waits three turns and calls for a tow on the fourth, unless that's after day 25.
@@ -148,7 +148,7 @@ The rest is only tested:
 - joining and starting, who hears what, and giving up a seat when a connection ends
 - that the table hears of every line that isn't blank, and is told who is away or back
 - that only someone seated can set a reward, and that rewards go with their table
-- what bots earn, that rewards sway their trips, that no two fair bots make all the same deliveries on the same days, and that five of them move in under half a second
+- what bots earn, that rewards sway their trips, that they don't pack a rival's sacks, that no two fair bots make all the same deliveries on the same days, and that five of them move in under half a second
 - that the clocks are checked every second, and the limits on a connection
 - the limit on a table's changes, that a change which it refuses is undone, and that it keeps strangers from flooding out someone who reads at 1 Mbit/s
 - that the prompt says how much to buy, when buying all that fits would spoil the way home

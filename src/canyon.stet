@@ -22,6 +22,7 @@ pub data Carrier {
   oats: Size = 0,
   sacks: List<Place> = [],  // where each sack on the mule is going
   closed: List<Place> = [],  // places whose one sack has been delivered or abandoned
+  delivered: List<Place> = [],  // those of them whose sack was delivered
   receipts: Int = 0,  // pay that becomes coins at the rim
   stores: [Store; place_count] = [Store {}; place_count],  // one for each place, mostly empty
   coins: Int = 0,  // negative for a debt
@@ -303,12 +304,14 @@ pub fn Canyon.deliver(edit self, seat: Seat, is_first: Bool) -> Int {
     result == was.place.pay(is_first) + @rewards.at(was.place)
       and @carriers[seat].receipts == was.receipts + result
       and @carriers[seat].closed == was.closed + [was.place]
+      and @carriers[seat].delivered == was.delivered + [was.place]
   }
 
   claim if fails { self == old self }
 
   place = @carriers[seat].place
   @unload_sack(seat, place)
+  @carriers[seat].delivered.push(place)
   pay = @rewards.pay(place, is_first)
   @carriers[seat].receipts += pay
   pay

@@ -150,6 +150,7 @@ pub spec fn has_moved(now: Carrier, was: Carrier, action: Action, pay: Int) -> B
     }
     :deliver => {
       has_unloaded(now, was, was.place)
+        and now.delivered == was.delivered + [was.place]
         and now.receipts == was.receipts + pay
         and (now.name, now.place, now.oats) == (was.name, was.place, was.oats)
     }

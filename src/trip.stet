@@ -53,26 +53,22 @@ pub fn choose(season: Game, seat: Seat, may_pay: Bool) -> List<Action> {
   claim every errand in result { errand is not :buy(_, _) }
 
   goal = first_goals[seat]
-  trip = best_trip(season, seat, may_pay, mail_trips.filter(mail => mail.descent == goal))
-    else best_trip(
-      season,
-      seat,
-      may_pay,
-      mail_trips.filter(mail => not mail.copies_rival(season, seat)),
-    )
+  trip = best_trip(season, seat, may_pay, next => next.is_supply or next.descent == goal)
+    else best_trip(season, seat, may_pay, next => not next.copies_rival(season, seat))
     else return []
   trip.errands(season.canyon.carriers[seat])
 }
 
 // Finds the mail trip that earns the most a day, with or without a supply trip before it, and
-// returns whichever comes first.
-fn best_trip(season: Game, seat: Seat, may_pay: Bool, candidates: [Trip]) -> Trip? {
+// returns whichever comes first. Both have to pass `is_candidate`.
+fn best_trip(season: Game, seat: Seat, may_pay: Bool, is_candidate: fn(Trip) -> Bool) -> Trip? {
   start = Rehearsal { canyon: season.canyon, may_pay }
   var beginnings: List<(Trip?, Rehearsal)> = [(none, start)]
-  for supply in supply_trips {
+  for supply in supply_trips.filter(is_candidate) {
     if start.after(supply, season, seat) is some(stocked) { beginnings.push((supply, stocked)) }
   }
 
+  candidates = mail_trips.filter(is_candidate)
   closed = season.canyon.carriers[seat].closed
   var best: Trip? = none, best_profit = 0, best_days = 1
   for (supply, before) in beginnings {
@@ -95,14 +91,15 @@ fn Trip.sacks(self, carrier: Carrier) -> List<Place> {
   @descent.last_items(@sack_count).filter(place => not carrier.closed.has(place))
 }
 
-// A rival who has made the same deliveries so far is carrying just this trip's mail. Rewards would
-// draw two such bots along in step. Without any, no two play alike as it is.
+// The trip takes some mail, and a rival who has made the same deliveries so far is carrying just
+// that. Rewards would draw two such bots along in step. Without any, no two play alike as it is.
 fn Trip.copies_rival(self, season: Game, seat: Seat) -> Bool {
   carriers = season.canyon.carriers
-  season.canyon.rewards != Rewards() and season.playing.any(rival => {
+  sacks = Set.of(@sacks(carriers[seat]))
+  season.canyon.rewards != Rewards() and not sacks.is_empty() and season.seats().any(rival => {
     rival != seat
-      and carriers[rival].closed == carriers[seat].closed
-      and carriers[rival].sacks == @sacks(carriers[seat])
+      and Set.of(carriers[rival].sacks) == sacks
+      and Set.of(carriers[rival].delivered) == Set.of(carriers[seat].delivered)
   })
 }
 
