@@ -561,6 +561,26 @@ test "a bot beats a person who pastes a season of waits, and leads the next" wit
   })
 }
 
+test "a bot that stays stranded at a table waits three turns, and is towed on the fourth"
+    with scenarios {
+  aside = each("", "look\nxyzzy\ngo bottom\nbot di\n")
+  with_server(() => {
+    _ = send("ann", "join ann\nbot cy\nstart\ngo overlook\ngo fort\n")
+    expect wait_days("ann", 9).contains("Day 12 of 30")
+    expect send("ann", "buy 2\n") == """
+      ann pays cy 20 coins for 2 oats at fort, and now carries 12.
+      STRANDED: cy has no route home with the feed now on the trail.
+
+      """
+
+    expect send("ann", "look\n").contains("\ncy (bot)  bottom ")
+    for day in 12..=15 {
+      move = if day < 15 { "cy waits.\n\nDay {day + 1} " } else { "The ranger tows cy to the rim" }
+      expect send("ann", "{aside}wait\n").contains("ann waits.\nIt's cy's turn.\n{move}")
+    }
+  })
+}
+
 // The map ends with this if there are no rewards.
 const last_map_row = "pays 60, or 70 if you're first\n"
 
