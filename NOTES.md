@@ -24,6 +24,8 @@ None.
 18. A table with no rewards plays just as it would if there were no such thing.
 19. Nothing that others type or do between seasons costs me my seat, if I read at 1 Mbit/s.
 20. At a table with rewards, a bot past its first goal never packs just the sacks of a rival who has made the same deliveries.
+21. A bot that stays stranded at a table waits three turns and is towed on the fourth, unless that's after day 25.
+22. A table never forgets or alters what a bot remembers between its turns.
 
 ## Other rules that a player would notice
 - A buyer may go into debt. The owner is paid in full at once, and keeps the payment even if the debt is never made good.
@@ -57,7 +59,6 @@ None.
 - Only someone buying from a fair bot can leave it unable to get home in time on its own oats. "In time" means by the end of day 30, with or without receipts. It abandons sacks or goes a longer way sooner than buy a rival's oats, and may take back its own though a rival is counting on them.
 - A ruthless bot may buy from anyone. As its turn begins, it makes the cheapest single purchase that strands a rival who is still playing and costs less than that rival's receipts. Its own oats cost nothing. Between equal costs it takes the fewest oats, and then the earlier seat's. It abandons no sack to make room for them, and other bots are rivals too.
 - A bot that has lost its feed goes home if the feed on the trail and the days left allow it, whatever that costs. It buys from anyone and abandons sacks as needed. If it has a way home but no time for it, it waits.
-- A stranded bot waits for three turns in a row, and calls for a tow on the fourth. After day 25 it goes on waiting.
 - Between seasons, anyone seated can set a reward of 0 to 30 coins at any place but the rim. It's added to the receipt of every delivery there. Rewards stay for the table's later seasons, and go with the table.
 - A reward is refused if first mail at some place would then pay as much as later mail at a deeper one, and the refusal names two such places. That goes for lowering or removing a reward too, so raise the deeper places first, and lower them last.
 - `reward rim 0` is refused like any reward there. Setting a reward to what it already is, even 0, is accepted and announced.

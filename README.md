@@ -136,6 +136,7 @@ These hold for every call that returns.
 - If a fair bot could get home by then on its own oats, it still can after its turn. It buys a rival's only at a moment when it can't.
 - If one purchase that fits on its mule would strand a rival who is still playing, for less than their receipts, a ruthless bot finds the cheapest such purchase. Otherwise it finds none. That it then begins its turn with it is only tested.
 - A stranded bot stays where it is for three turns in a row, and is towed on the fourth, unless that's after day 25.
+- A table never forgets or alters what a bot remembers: its temper, its trip and its count of stranded turns. The bot begins each turn with just what its last one left, whatever anyone has done at the table in between.
 
 ### Where the proofs stop
 
@@ -154,7 +155,7 @@ The rest is only tested:
 - that the prompt says how much to buy, when buying all that fits would spoil the way home
 - that typing the purchases and steps of the way home gets you there, with no more sacks abandoned than need be. The proof uses a simpler model of a mule
 
-How a bot plays is proved one turn at a time. That the table remembers a bot from one turn to the next isn't proved. Tests show that it keeps a bot's temper and its trip, but none counts a stranded bot's three turns at a table.
+How a bot plays is proved one turn at a time, and so is that its table carries its memory from each turn to the next. That the server keeps each table from one line to the next is only tested, and one of those tests counts a stranded bot's three turns and its tow.
 
 It isn't proved that a call ends or doesn't panic. Indexes and arithmetic that aren't proved safe are checked at run time, as are that a seat exists and that a client sits down only once. A failure there ends only that connection, or that attempt to skip a turn. That goes for a bot's turn too, which is part of the line or the skip before it.
 

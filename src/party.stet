@@ -74,6 +74,12 @@ pub type Party {
       player.missed_turns == (old self).missed_turns_of(player.client())
     }
   }
+  // A bot begins each turn with just what the table remembered of it, the table keeps what that
+  // turn left, and nothing else changes what it remembers.
+  claim every pub method {
+    before Bot.take_turn(given, season, seat) { (old self).remembers(season, seat, given) }
+  }
+  claim every pub method { @keeps_memories(old self) }
 
 pub fn Party.new() -> Party {
   claim result.season is none and result.rewards == Rewards()
@@ -448,11 +454,21 @@ fn Party.play_bots(edit self) -> Text {
   proved require any player in @players { player.is_person() }
   claim @has_played_bots(old self)
   claim not @is_bot_at(@season?.turn)
+  claim before Bot.take_turn(given, played, seat) { (old self).remembers(played, seat, given) }
+  claim @keeps_memories(old self)
 
   edit season = @season else panic("turns are only taken during a season")
   var report = ""
   while season.turn is some(seat) {
     invariant @has_played_bots(old self)
+    invariant @keeps_memories(old self)
+
+    // No bot moves twice, since a person's turn comes first.
+    invariant every Bot.take_turn(_, played, moved) returned _ {
+      has_gone_by(moved, old @season, season) and any player in @players {
+        player.seat == moved and is_named(played, moved, player.name)
+      }
+    }
 
     at = @players.find_where(player => player.seat == seat) else panic("whoever leaves is retired")
     edit mover = @players[at]
@@ -467,6 +483,8 @@ fn Party.play_bots(edit self) -> Text {
 fn Party.begin_turn(edit self, now: MonotonicTime) -> List<Message> {
   proved require any player in @players { player.is_person() }
   claim not @is_stalled()
+  claim before Bot.take_turn(given, played, seat) { (old self).remembers(played, seat, given) }
+  claim @keeps_memories(old self)
   claim @players.size == (old @players).size
   claim every was in old @players {
     any player in @players { player.is_same_as(was) }

@@ -88,6 +88,37 @@ spec fn Party.has_played_bots(self, before: Party) -> Bool {
     and if was.turn is some(first) { @has_passed_no_person(was.day, first, season) }
 }
 
+spec fn is_named(season: Game, seat: Seat, name: Str) -> Bool {
+  season.canyon.carriers.get(seat) is some(carrier) and carrier.name == name
+}
+
+// The bot that plays that seat is at the table, with just this temper, trip and count of turns.
+spec fn Party.remembers(self, season: Game, seat: Seat, brain: Bot) -> Bool {
+  any player in @players {
+    is_named(season, seat, player.name) and player.controller is :bot(kept) and kept == brain
+  }
+}
+
+// Each bot that has taken a turn is as that turn left it, and every other is as it was.
+spec fn Party.keeps_memories(self, earlier: Party) -> Bool {
+  (every Bot.take_turn(left, season, seat) returned _ { @remembers(season, seat, left) })
+    and every player in @players {
+      every was in earlier.players {
+        was.name != player.name
+          or was.controller == player.controller
+          or any Bot.take_turn(_, season, seat) returned _ { is_named(season, seat, player.name) }
+      }
+    }
+}
+
+// That seat's turn has come and gone, in less than one round of the table.
+spec fn has_gone_by(seat: Seat, earlier: Game?, season: Game) -> Bool {
+  was = earlier else return false
+  first = was.turn else return false
+  next = season.turn else return true
+  if season.day == was.day { first <= seat < next } else { seat >= first or seat < next }
+}
+
 proof fn seats_without(players: [Player], client: ClientId, gone: Seat) {
   require every player in players { (player.client() == client) == (player.seat == gone) }
   claim players.filter(player => player.client() != client).map(player => player.seat)
