@@ -50,6 +50,17 @@ test "a mistake gets a hint, and only quitting or a huge line hangs up" with sce
   })
 }
 
+test "words after a command that takes none get its hint, and don't use the turn" with scenarios {
+  with_server(() => {
+    _ = send("ann", "join ann\nstart\npack juniper\ngo juniper\n")
+    expect send("ann", "deliver juniper\n") == "Try: deliver\n"
+    expect send("ann", "look\n").starts_with("Day 2 of 30: ann's turn.\n")
+    expect send("ann", "deliver\n").contains("a receipt for 6 coins.\n")
+    expect send("ann", "wait 1\nhelp go\nquit now\n") == "Try: wait\nTry: help\nTry: quit\n"
+    expect send("ann", "xyzzy\n") == "That isn't a command. Try: help\n"
+  })
+}
+
 test "a rival buys the feed that its owner was counting on" with scenarios {
   with_server(() => {
     start_season(["ann", "bob"])
