@@ -1,3 +1,5 @@
+import ./view
+
 test "case and spacing don't matter, and a place can be shortened" {
   expect parse("JOIN Ann") == :join("ann", "canyon")
   expect parse("join ann friday2") == :join("ann", "friday2")
@@ -73,4 +75,24 @@ test "a bad number, name or place is refused" {
 test "any bytes give a command or a printable hint" (line: List<u8>) {
   verb = each("", "go ", "join ", "buy ", "reward ", "reward e ")
   _ = parse(concat([verb, line])) catch e { expect e.hint.bytes.all(byte => byte is ' '..='~') }
+}
+
+// The commands are taken from the help, so that one that's added later is tried too.
+test "a command that takes no words answers any with its own hint" (extra: List<u8>) {
+  verbs = view.help.replace(",", "").words().filter(word => hint_for(word) is none)
+  expect verbs.size >= 11
+  for verb in verbs {
+    if verb == "pack" { continue }  // It takes any number of places.
+    line = concat([verb, " ", extra])
+    if extra.utf8_lossy().words().count() == 0 {
+      expect parse(line) == parse(verb)
+    } else {
+      expect hint_for(line) == "Try: {verb.lower_ascii()}"
+    }
+  }
+}
+
+fn hint_for(line: [u8]) -> Text? {
+  _ = parse(line) catch e { return e.hint }
+  none
 }
