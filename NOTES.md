@@ -45,6 +45,7 @@ None.
 - A purchase is from one store, and is refused whole if the store has too few oats or they don't fit. Between equal prices, the earlier seat sells.
 - `pack` replaces the sacks on the mule, and the mule eats any leftover oats that no longer fit.
 - A rescued carrier keeps their oats and sacks.
+- Words after a command that takes none get it refused, with its own hint, such as `Try: deliver`.
 - A refused command doesn't use the turn, and free actions don't extend its time.
 - The scores run from most coins to fewest, with the earlier seat first in a tie. Carriers with equal coins share the win. In the table's next season, the first of those who are still seated goes last.
 - Whoever leaves or loses their connection gets no more turns, and can't return to that season. Their stores stay on sale and still pay them, and they stay in its scores, marked `(left)`.

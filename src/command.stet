@@ -71,6 +71,16 @@ table usage(verb: Str) -> Str {
   "abandon" => "Try: abandon PLACE"
   "go"      => "Try: go PLACE"
   "store"   => "Try: store OATS at PRICE"
+  "start"   => "Try: start"
+  "leave"   => "Try: leave"
+  "look"    => "Try: look"
+  "map"     => "Try: map"
+  "rules"   => "Try: rules"
+  "help"    => "Try: help"
+  "quit"    => "Try: quit"
+  "deliver" => "Try: deliver"
+  "rescue"  => "Try: rescue"
+  "wait"    => "Try: wait"
   else      => "That isn't a command. Try: help"
 }
 
