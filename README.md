@@ -11,7 +11,7 @@ Connect with any line-by-line client, such as `nc 127.0.0.1 9000`. Type `join NA
 
 There are no accounts or passwords. One person with two seats can hand themselves coins, and anyone who knows a table's name can sit at it or pester it. So friends should choose a table name of their own.
 
-So that nobody can be flooded out of their seat, a table takes at most 120 changes at once between seasons, and then 30 a second, from all connections together. A change is a `join`, `bot`, `dismiss` or `reward`. One too many does nothing, and only its typist is told: `That table is busy. Try again in a moment.` No other command is held back, and nor is any other table.
+So that nobody can be flooded out of their seat, a table takes at most 120 changes at once between seasons, and then 30 a second, from all connections together. A change is a `join`, `bot`, `dismiss` or `reward`. One too many does nothing, and only its typist is told: `That table is busy. Try again in a moment.` This limit holds back no other command, and no other table.
 
 ## Playing
 
