@@ -172,6 +172,23 @@ test "a ruthless bot strands a rival in the cheapest way, and its own oats cost 
   }
 }
 
+test "between equal costs, a ruthless bot takes the fewest oats, and then the earlier seat's" {
+  // Ann has taken back two of the oats that she stored.
+  (stored, its, his, purchase) = each(
+    (
+      4,
+      to_the_spring,
+      "go j,go s,store 1 at 10",
+      "cy pays ann 10 coins for 1 oat at spring, and now carries 7.\n",
+    ),
+    (3, "{to_the_spring},store 4 at 10", "", "cy takes back 3 oats, and now carries 5.\n"),
+  )
+  var season = season_after(to_the_bottom.replace("store 5", "store {stored}"), its, 12, his)
+  type_lines(edit season, ann, "wait")
+  expect cheapest_ambushes(season, cy).size == 2
+  expect first_turn(:ruthless, season).starts_with(purchase + ann_is_stranded)
+}
+
 test "a fair bot takes back its own oats though a rival is counting on them" {
   season = season_after("go j,go s,go c,go n,go b", "{to_the_spring},store 6 at 1", 6)
   expect first_turn(:fair, season)

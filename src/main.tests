@@ -50,6 +50,24 @@ test "a mistake gets a hint, and only quitting or a huge line hangs up" with sce
   })
 }
 
+test "a command with too few or too many words gets its own hint" with scenarios {
+  with_server(() => {
+    _ = receive("ann")
+    for (line, hint) in [
+      ("join", "join NAME, or join NAME TABLE"),
+      ("dismiss", "dismiss NAME"),
+      ("buy", "buy OATS, or buy OATS from NAME"),
+      ("buy 1 from", "buy OATS, or buy OATS from NAME"),
+      ("abandon j s", "abandon PLACE"),
+      ("go", "go PLACE"),
+      ("go juniper now", "go PLACE"),
+      ("store 3", "store OATS at PRICE"),
+    ] {
+      expect send("ann", "{line}\n") == "Try: {hint}\n"
+    }
+  })
+}
+
 test "words after a command that takes none get its hint, and don't use the turn" with scenarios {
   with_server(() => {
     _ = send("ann", "join ann\nstart\npack juniper\ngo juniper\n")
@@ -469,6 +487,25 @@ test "of rivals who buy the last oat at once, the one whose turn it is gets it" 
   })
 }
 
+test "a line may have 1,024 bytes, and one more closes the connection" with scenarios {
+  with_server(() => {
+    _ = receive("ann")
+    longest = write_bytes("ann", "x".repeat(1024) + "\n", 1s)
+    expect longest.bytes() == "That isn't a command. Try: help\n" and not longest.is_closed()
+    too_long = write_bytes("ann", "x".repeat(1025) + "\n", 1s)
+    expect too_long.bytes() == "That line is too long. Goodbye.\n" and too_long.is_closed()
+  })
+}
+
+test "a shutdown during a season tells the player, and closes her connection" with scenarios {
+  with_server(() => {
+    start_season(["ann"])
+    send_sigterm()
+    reply = write_bytes("ann", "", 1s)
+    expect reply.bytes() == "The server is shutting down.\n" and reply.is_closed()
+  })
+}
+
 test "a shutdown doesn't wait for an idle client" with scenarios {
   with_server(() => {
     _ = send("ann", "map\n")
@@ -511,6 +548,14 @@ test "bots are seated and dismissed between seasons" with scenarios {
     expect send("ann", "bot ed\n") == "Bots can only sit down between seasons.\n"
     expect send("ann", "dismiss cy\n") == "Bots can only be dismissed between seasons.\n"
     expect send("ann", "look\n").contains("\ncy (bot)  rim ")
+  })
+}
+
+test "a bot may be named with a word that commands use" with scenarios {
+  with_server(() => {
+    _ = send("ann", "join ann\nbot ruthless\n")
+    expect send("ann", "bot from ruthless\n")
+      == "from sits down. {roster("ann, ruthless (bot), from (ruthless bot)")}"
   })
 }
 
@@ -672,6 +717,25 @@ test "a reward can be replaced or removed, and is cashed with its receipt" with 
     expect send("ann", "go dunes\ngo terrace\ngo spring\nbuy 3\ngo overlook\n")
       .contains("Day 16 of 30")
     expect send("ann", "go rim\n").contains("ann cashes receipts for 90 coins, and has 90.\n")
+  })
+}
+
+test "a reward of 0 at a new table is announced, and adds no line to the map" with scenarios {
+  with_server(() => {
+    _ = send("ann", "join ann\n")
+    expect send("ann", "reward echo 0\n") == "ann sets the reward at echo to 0 coins.\n"
+    expect send("ann", "map\n").ends_with(last_map_row)
+  })
+}
+
+test "the map lists a reward at every place on one line" with scenarios {
+  with_server(() => {
+    _ = send("ann", "join ann\n")
+    for place in "b n d e c t m s f j o".words() { _ = send("ann", "reward {place} 30\n") }
+    expect send("ann", "map\n").ends_with(
+      "{last_map_row}Rewards: juniper +30, overlook +30, mine +30, spring +30, fort +30, echo +30, "
+        + "cave +30, terrace +30, narrows +30, dunes +30, bottom +30.\n"
+    )
   })
 }
 
