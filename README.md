@@ -171,6 +171,7 @@ It isn't proved that a call ends or doesn't panic. Indexes and arithmetic that a
 | bot, bot_rules | a bot's turn, and the rules that it's proved to follow |
 | trip, homeward | the trips that a bot chooses among, and how it gets home when one is spoiled |
 | command, news, view | what players type and read |
-| party, party_rules | one table's players and clock, and the rules that they're proved to follow |
+| party | one table's state, and what's always true of it |
+| party/ | a file for each of a table's jobs (seating, rewards, turns, clock, away and bots), and the rules that they're proved to follow (turn_rules and bot_rules) |
 | lobby | all tables, the limit on their changes, and outboxes |
 | talk, main | one connection, and the listener |
