@@ -60,8 +60,9 @@ spec fn Party.keeps_memories(self, earlier: Party) -> Bool {
 }
 
 // That seat's turn has come and gone, in less than one round of the table.
-spec fn has_gone_by(seat: Seat, earlier: Game?, season: Game) -> Bool {
+spec fn has_gone_by(seat: Seat, earlier: Game?, later: Game?) -> Bool {
   was = earlier else return false
+  season = later else return false
   first = was.turn else return false
   next = season.turn else return true
   if season.day == was.day { first <= seat < next } else { seat >= first or seat < next }

@@ -136,7 +136,7 @@ pub fn Party.leave(edit self, client: ClientId, now: MonotonicTime) -> List<Mess
     spec day = (old @season)?.day else 0
     prove every player in @players { season.playing.has(player.seat) }
     prove @has_passed_no_person(day, leaver.seat + 1, season)
-    messages.append(@begin_turn(now))
+    messages.append(@play_to_next_person_or_end(now))
   }
 
   messages

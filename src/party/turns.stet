@@ -25,7 +25,7 @@ pub fn Party.start(edit self, now: MonotonicTime) -> List<Message> {
     opening.add("Each turn lasts {turn_limit.seconds()} seconds at most.\n")
   }
 
-  @tell_all(opening + @map()) + @begin_turn(now)
+  @tell_all(opening + @map()) + @play_to_next_person_or_end(now)
 }
 
 pub fn Party.act(edit self, client: ClientId, action: Action, now: MonotonicTime) -> List<Message> {
@@ -52,7 +52,7 @@ pub fn Party.act(edit self, client: ClientId, action: Action, now: MonotonicTime
   }
 
   var messages = @make_move(client, action)
-  if action.ends_turn() { messages.append(@begin_turn(now)) }
+  if action.ends_turn() { messages.append(@play_to_next_person_or_end(now)) }
   messages
 }
 
@@ -81,14 +81,14 @@ fn Party.make_move(edit self, client: ClientId, action: Action) -> List<Message>
   @tell_all(news.report(events, season))
 }
 
-fn Party.player_to_move(self) -> Player? {
+fn Party.player_to_move(self) -> edit Player? {
   seat = try @season?.turn
   @players.first_where(player => player.seat == seat) else panic("whoever leaves is retired")
 }
 
 // Lets the bots move, and then prompts the next person, or else ends the season.
-fn Party.begin_turn(edit self, now: MonotonicTime) -> List<Message> {
-  proved require any player in @players { player.is_person() }
+fn Party.play_to_next_person_or_end(edit self, now: MonotonicTime) -> List<Message> {
+  proved require @season is not none and any player in @players { player.is_person() }
   claim not @is_stalled()
   claim before Bot.take_turn(given, played, seat) { (old self).remembers(played, seat, given) }
   claim @keeps_memories(old self)
@@ -113,15 +113,33 @@ fn Party.begin_turn(edit self, now: MonotonicTime) -> List<Message> {
 
   report = @play_bots()
   moves = if report == "" { [] } else { @tell_all(report) }
-  season = @season else panic("turns are only taken during a season")
-  if @player_to_move() is some(player) and player.client() is some(client) {
+  if @player_to_move() is some(player) {
     @turn_began = now
-    others = @tell_all("It's {player.name}'s turn.\n").filter(note => note.to != client)
-    return moves + others + [Message { to: client, text: view.prompt(season, player.seat) }]
+    return moves + @announce_turn(player)
   }
 
-  scores = view.final_scores(season, @bots())
-  @season = none
-  @players.push(@players.remove(0))  // Someone else leads next time.
+  scores = @end_season()
+  @rotate_seats()
   moves + @tell_all(scores + @roster())
+}
+
+// Prompts the person whose turn it is, and tells the others.
+fn Party.announce_turn(self, player: Player) -> List<Message> {
+  season = @season else panic("turns are only taken during a season")
+  client = player.client() else panic("the bots have moved")
+  others = @tell_all("It's {player.name}'s turn.\n").filter(note => note.to != client)
+  others + [Message { to: client, text: view.prompt(season, player.seat) }]
+}
+
+// Returns the final scores.
+fn Party.end_season(edit self) -> Text {
+  season = @season.take() else panic("only a season that has begun can end")
+  view.final_scores(season, @bots())
+}
+
+// Someone else leads the next season.
+fn Party.rotate_seats(edit self) {
+  proved require @season is none
+
+  @players.push(@players.remove(0))
 }
