@@ -6,7 +6,8 @@ spec fn Party.is_bot_at(self, seat: Seat?) -> Bool {
   any player in @players { not player.is_person() and seat == player.seat }
 }
 
-spec fn Party.keeps_other_mules(self, before: Game, after: Game) -> Bool {
+// Nothing of any person's has changed but their stores and coins, even if they've left.
+spec fn Party.keeps_peoples_mules(self, before: Game, after: Game) -> Bool {
   was = before.canyon.carriers
   after.canyon.carriers.size == was.size and every seat in 0..was.size {
     @is_bot_at(seat) or game.is_same_mule(after.canyon.carriers[seat], was[seat])
@@ -14,20 +15,20 @@ spec fn Party.keeps_other_mules(self, before: Game, after: Game) -> Bool {
 }
 
 // Nothing has happened unless it was a bot's turn, and then only bots' mules have changed.
-spec fn Party.have_only_bots_moved(self, before: Game, after: Game) -> Bool {
-  (@is_bot_at(before.turn) or identical(after, before)) and @keeps_other_mules(before, after)
+spec fn Party.season_changed_only_by_bots(self, before: Game, after: Game) -> Bool {
+  (@is_bot_at(before.turn) or identical(after, before)) and @keeps_peoples_mules(before, after)
 }
 
-// The bots' turns have passed over no person's, and have changed nothing of theirs but stores and
-// coins.
-spec fn Party.has_played_bots(self, before: Party) -> Bool {
+// Only bots have changed the season, and the rest of the table is as it was: the same players, the
+// same clock, and no person's turn passed over.
+spec fn Party.table_changed_only_by_bots(self, before: Party) -> Bool {
   was = before.season else return false
   season = @season else return false
   @turn_began == before.turn_began
     and @players.size == before.players.size
     and every at in 0..@players.size { @players[at].is_same_as(before.players[at]) }
     and season.playing == was.playing
-    and @have_only_bots_moved(was, season)
+    and @season_changed_only_by_bots(was, season)
     and if was.turn is some(first) { @has_passed_no_person(was.day, first, season) }
 }
 

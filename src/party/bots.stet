@@ -4,14 +4,14 @@ part of party
 // Plays the turns of the bots who come before the next person, and returns the news of them.
 fn Party.play_bots(edit self) -> Text {
   proved require @season is not none and any player in @players { player.is_person() }
-  claim @has_played_bots(old self)
+  claim @table_changed_only_by_bots(old self)
   claim not @is_bot_at(@season?.turn)
   claim before Bot.take_turn(given, played, seat) { (old self).remembers(played, seat, given) }
   claim @keeps_memories(old self)
 
   var report = ""
   while edit @player_to_move() is some(mover) {
-    invariant @has_played_bots(old self)
+    invariant @table_changed_only_by_bots(old self)
     invariant @keeps_memories(old self)
 
     // No bot moves twice, since a person's turn comes first.

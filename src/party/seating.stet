@@ -98,7 +98,7 @@ pub fn Party.leave(edit self, client: ClientId, now: MonotonicTime) -> List<Mess
   // Every mule, store and coin stays where it is, unless the turn passes at a table with bots.
   claim if @season is some(kept) {
     old @season is some(was)
-      and @keeps_other_mules(was, kept)
+      and @keeps_peoples_mules(was, kept)
       and (kept.canyon == was.canyon
         or ((old self).has_turn(client) and any player in @players { not player.is_person() }))
   }

@@ -41,7 +41,7 @@ pub fn Party.act(edit self, client: ClientId, action: Action, now: MonotonicTime
   claim if succeeds { Party.make_move.calls.size == 1 }
   claim every Party.make_move(moved, _, _) returned _ {
     if @season is some(kept) {
-      moved.season is some(played) and @have_only_bots_moved(played, kept)
+      moved.season is some(played) and @season_changed_only_by_bots(played, kept)
     }
   }
 
@@ -104,7 +104,7 @@ fn Party.play_to_next_person_or_end(edit self, now: MonotonicTime) -> List<Messa
   claim old @season is some(was)
     and if @season is some(kept) {
       @turn_began == now
-        and @have_only_bots_moved(was, kept)
+        and @season_changed_only_by_bots(was, kept)
         and was.turn is some(first)
         and @has_passed_no_person(was.day, first, kept)
     } else if was.turn is some(first) {
