@@ -166,7 +166,8 @@ It isn't proved that a call ends or doesn't panic. Indexes and arithmetic that a
 | trail | the map, and what steps eat and mail pays |
 | rewards | what a table adds to that pay |
 | route, proofs/ | the searches for a way home and for one that fits the load, why they miss none, and what keeps a way home in time |
-| canyon | mules, stores and coins |
+| canyon | mules, stores and coins, and the moves that change them |
+| canyon/ | planning the way home, for everyone (planning) and for bots alone (bot_planning) |
 | game, game_rules | turns, warnings and the winner, and the rules that they're proved to follow |
 | bot, bot_rules | a bot's turn, and the rules that it's proved to follow |
 | trip, homeward | the trips that a bot chooses among, and how it gets home when one is spoiled |

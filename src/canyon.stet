@@ -1,4 +1,7 @@
 // Everything on the trail, and the only code that can move an oat or a coin. Turns are game's job.
+// The parts in canyon/ only read it, to plan the way home.
+part canyon/planning, canyon/bot_planning
+
 import ./rewards { Rewards }
 import ./route { Leg }
 import ./trail { Place, place_count }
@@ -7,7 +10,6 @@ pub const max_load = 12
 pub const sack_weight = 2
 pub const max_price = 10
 pub const rescue_fee = 5
-const no_feed: [Size; place_count] = [0; place_count]
 
 // A carrier's position in `Canyon.carriers`, which is also the order of play.
 pub type Seat = Size
@@ -38,14 +40,6 @@ pub type Refusal =
   | no_mail_waiting(Place)
   | no_sack(Place)
   | not_stranded
-
-pub type Outlook =
-  | safe  // The mule carries enough oats to climb out.
-  | at_risk(oats_short: Int, stores: List<Place>)
-  | stranded
-
-// The way home that a carrier is shown.
-pub data Plan { legs: List<Leg>, sacks_to_abandon: Int }
 
 pub type Canyon {
   pub readonly carriers: List<Carrier>,
@@ -123,6 +117,15 @@ pub fn Carrier.max_oats(self) -> Int { max_load - sack_weight * @sacks.size }
 pub fn Carrier.room(self) -> Int { @max_oats() - @oats }
 
 pub fn Carrier.store_at(self, place: Place) -> Store { @stores[Int(place)] }
+
+// The oats at each place, in everyone's stores.
+pub spec fn Canyon.feed(self) -> [Int] {
+  range_list(0, place_count).map(at => @carriers.sum(owner => owner.stores[at].oats))
+}
+
+pub spec fn Canyon.feed_less(self, place: Place, amount: Int) -> [Int] {
+  @feed().with_item_at(Int(place), @feed()[Int(place)] - amount)
+}
 
 pub spec fn Carrier.oats_for_step(self) -> Int {
   if @place == :rim { max_load - sack_weight * @sacks.size } else { @oats }
@@ -334,228 +337,6 @@ pub fn Canyon.unload_sack(edit self, seat: Seat, address: Place) {
   edit carrier = @carriers[seat]
   at = carrier.sacks.find(address) else fail Refusal.no_sack(address)
   carrier.closed.push(carrier.sacks.remove(at))
-}
-
-// The oats at each place, in everyone's stores.
-pub spec fn Canyon.feed(self) -> [Int] {
-  range_list(0, place_count).map(at => @carriers.sum(owner => owner.stores[at].oats))
-}
-
-pub spec fn Canyon.feed_less(self, place: Place, amount: Int) -> [Int] {
-  @feed().with_item_at(Int(place), @feed()[Int(place)] - amount)
-}
-
-// No route home works with the feed that's now in everyone's stores.
-pub spec fn Canyon.is_stranded(self, seat: Seat) -> Bool {
-  carrier = @carriers.get(seat) else return false
-  route.is_stranded(carrier.place, carrier.oats, @feed())
-}
-
-// Some route home takes at most that many turns, with the feed that's now in everyone's stores.
-pub spec fn Canyon.is_in_time(self, seat: Seat, turns: Int) -> Bool {
-  carrier = @carriers.get(seat) else return false
-  route.is_in_time(carrier.place, carrier.oats, @feed(), turns)
-}
-
-pub spec fn Carrier.own_feed(self) -> [Int] {
-  range_list(0, place_count).map(at => @stores[at].oats)
-}
-
-// Some route home takes at most that many turns, and uses only the carrier's own oats.
-pub spec fn Canyon.is_in_time_alone(self, seat: Seat, turns: Int) -> Bool {
-  carrier = @carriers.get(seat) else return false
-  route.is_in_time(carrier.place, carrier.oats, carrier.own_feed(), turns)
-}
-
-// A mule with no mail can walk through these places to the rim, buying what fits as it goes, and
-// no route home has fewer steps.
-pub spec fn Canyon.is_shortest_way(self, seat: Seat, way: [Place]) -> Bool {
-  carrier = @carriers.get(seat) else return false
-  route.leads_home(carrier.place, carrier.oats, @feed(), way, max_load)
-    and route.takes_at_least(carrier.place, carrier.oats, @feed(), way.size)
-}
-
-// Returns the places on a shortest way home. It takes no account of the mail, unlike `plan_home`.
-pub fn Canyon.way_home(self, seat: Seat) -> List<Place>? {
-  require seat < @carriers.size
-  claim (result is none) == @is_stranded(seat)
-  claim if result is some(way) { @is_shortest_way(seat, way) }
-
-  route.way_home(@position(seat))
-}
-
-pub fn Canyon.can_get_home(self, seat: Seat, turns: Int) -> Bool {
-  require seat < @carriers.size
-  spec mule = @carriers[seat]
-  claim result == @is_in_time(seat, turns)
-
-  way = @way_home(seat) else return false
-  proof route.has_legs(mule.place, mule.oats, @feed(), way, max_load)
-  prove every legs: [Leg] {
-    if route.walks_home(mule.place, mule.oats, @feed(), legs, max_load) {
-      @is_in_time(seat, legs.size)
-    }
-  } by {
-    route.legs_are_in_time(mule.place, mule.oats, @feed(), legs, max_load)
-  }
-
-  way.size <= turns
-}
-
-// The most steps that the way home could take after a step from below the rim to `to`, whatever the
-// carrier buys first. Returns none if no such step leaves a way home.
-pub fn Canyon.most_steps_home_after(self, seat: Seat, to: Place) -> Int? {
-  require seat < @carriers.size
-
-  start = @position(seat)
-  eaten = try trail.step_oats(start.place, to)
-  here = Int(start.place)
-
-  // Buying more never makes the way longer, so the smallest purchase that works is the worst.
-  for bought in max(eaten - start.oats, 0)..=min(start.feed[here], max_load - start.oats) {
-    var next = route.Position { place: to, oats: start.oats + bought - eaten, feed: start.feed }
-    next.feed[here] -= bought
-    if route.way_home(next) is some(way) { return way.size }
-  }
-
-  none
-}
-
-fn Canyon.position(self, seat: Seat) -> route.Position {
-  require seat < @carriers.size
-  claim result.place == @carriers[seat].place and result.oats == @carriers[seat].oats
-  claim result.feed == @feed()
-
-  var feed = no_feed
-  for at in 0..place_count { feed[at] = @carriers.sum(owner => owner.stores[at].oats) }
-  carrier = @carriers[seat]
-  route.Position { place: carrier.place, oats: carrier.oats, feed }
-}
-
-// The mule gets home by these purchases and steps, once it has dropped that many sacks.
-pub spec fn Canyon.walks_home(self, seat: Seat, legs: [Leg], dropped: Int) -> Bool {
-  mule = @carriers.get(seat) else return false
-  max_oats = max_load - sack_weight * (mule.sacks.size - dropped)
-  route.walks_home(mule.place, mule.oats, @feed(), legs, max_oats)
-}
-
-// Of all the shortest ways home, returns one that needs the fewest sacks abandoned.
-pub fn Canyon.plan_home(self, seat: Seat) -> Plan? {
-  require seat < @carriers.size
-  spec mule = @carriers[seat]
-  claim (result is none) == @is_stranded(seat)
-
-  // The plan works, and no route home is shorter.
-  claim if result is some(plan) {
-    0 <= plan.sacks_to_abandon <= mule.sacks.size
-      and @walks_home(seat, plan.legs, plan.sacks_to_abandon)
-      and route.takes_at_least(mule.place, mule.oats, @feed(), plan.legs.size)
-  }
-
-  // Nobody is told to abandon more sacks than some way that's just as short needs.
-  claim if result is some(plan) {
-    every fewer in 0..plan.sacks_to_abandon {
-      every other: [Leg] {
-        if @walks_home(seat, other, fewer) { other.size > plan.legs.size }
-      }
-    }
-  }
-
-  shortest = try @way_home(seat)
-  carrier = @carriers[seat]
-  start = @position(seat)
-  for dropped in 0..carrier.sacks.size + 1 {
-    max_oats = carrier.max_oats() + sack_weight * dropped
-    legs = route.legs_home(start, max_oats, shortest.size) else continue
-    return Plan { legs, sacks_to_abandon: dropped }
-  }
-
-  proof route.has_legs(mule.place, mule.oats, @feed(), shortest, max_load)
-  prove false  // So this is never reached.
-  panic("a mule with no mail can follow a shortest way")
-}
-
-// Of the ways home that are as short as the plan and keep as much mail, returns the first leg of
-// one that buys the least here. The carrier is below the rim.
-pub fn Canyon.thriftiest_leg(self, seat: Seat, plan: Plan) -> Leg {
-  require seat < @carriers.size
-  spec mule = @carriers[seat]
-  proved require plan.legs.size > 0 and @walks_home(seat, plan.legs, plan.sacks_to_abandon)
-  claim result.bought <= plan.legs[0].bought
-  claim if result.bought == 0 { mule.steps_in_time(result.to, @feed(), plan.legs.size) }
-
-  start = @position(seat)
-  max_oats = @carriers[seat].max_oats() + sack_weight * plan.sacks_to_abandon
-  for bought in 0..plan.legs[0].bought {
-    for to in Place.all {
-      next = start.step(bought, to) else continue
-      rest = route.legs_home(next, max_oats, plan.legs.size - 1) else continue
-      proof route.legs_are_in_time(to, next.oats, next.feed, rest, max_oats)
-      return Leg { bought, to }
-    }
-  }
-
-  proof route.legs_are_in_time(mule.place, mule.oats, @feed(), plan.legs, max_oats)
-  plan.legs[0]
-}
-
-// The mule has the oats for this step, which begins a route home of at most that many turns.
-pub spec fn Carrier.steps_in_time(self, to: Place, feed: [Int], turns: Int) -> Bool {
-  trail.step_oats(@place, to) is some(eaten)
-    and eaten <= @oats
-    and route.is_in_time(to, @oats - eaten, feed, turns - 1)
-}
-
-// The trail with nobody else's stores on it. The carrier has seat 0 there.
-pub fn Canyon.without_rivals(self, seat: Seat) -> Canyon {
-  require seat < @carriers.size
-  claim result.carriers == [@carriers[seat]] and result.feed() == @carriers[seat].own_feed()
-
-  carrier = @carriers[seat]
-  issued = carrier.oats + carrier.stores.sum(store => store.oats)
-  Canyon { carriers: [carrier], rewards: @rewards, issued }
-}
-
-pub fn Plan.places(self) -> List<Place> { @legs.map(leg => leg.to) }
-
-pub fn Canyon.outlook(self, seat: Seat) -> Outlook {
-  require seat < @carriers.size
-  spec mule = @carriers[seat]
-  claim (result is :stranded) == @is_stranded(seat)
-  claim (result is :safe) == (mule.oats >= trail.climb_oats * mule.place.depth)
-
-  // Whoever is called safe gets home even if rivals buy every oat on the trail.
-  claim if result is :safe { not route.is_stranded(mule.place, mule.oats, no_feed) }
-
-  // A warning gives the shortfall, and names the places that have feed on the way that's shown.
-  claim if result is :at_risk(short, named) and @plan_home(seat) returns some(shown) {
-    short == trail.climb_oats * mule.place.depth - mule.oats and every place: Place {
-      named.has(place)
-        == ((place == mule.place or any leg in shown.legs { leg.to == place })
-          and @feed()[Int(place)] > 0)
-    }
-  }
-
-  prove if mule.oats >= trail.climb_oats * mule.place.depth {
-    not @is_stranded(seat) and not route.is_stranded(mule.place, mule.oats, no_feed)
-  } by {
-    route.climb_works(mule.place, mule.oats, @feed())
-    route.climb_works(mule.place, mule.oats, no_feed)
-  }
-
-  carrier = @carriers[seat]
-  oats_short = carrier.place.oats_to_rim() - carrier.oats
-  if oats_short <= 0 { return :safe }
-
-  plan = @plan_home(seat) else return :stranded
-  way = plan.places()
-  stores =
-    Place.all.filter(place => (place == carrier.place or way.has(place)) and @has_feed(place))
-  :at_risk(oats_short, stores)
-}
-
-fn Canyon.has_feed(self, place: Place) -> Bool {
-  @carriers.any(owner => owner.store_at(place).oats > 0)
 }
 
 // The ranger tows a stranded mule to the rim. Its receipts are void, or a one-way trip would pay.
