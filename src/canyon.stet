@@ -118,7 +118,14 @@ pub fn Carrier.room(self) -> Int { @max_oats() - @oats }
 
 pub fn Carrier.store_at(self, place: Place) -> Store { @stores[Int(place)] }
 
-// The oats at each place, in everyone's stores.
+// The oats at that place, in everyone's stores.
+pub fn Canyon.feed_at(self, place: Place) -> Int {
+  claim result == @feed()[Int(place)]
+
+  @carriers.sum(owner => owner.store_at(place).oats)
+}
+
+// The oats at each place, for claims. It judges `feed_at`, so it mustn't call it.
 pub spec fn Canyon.feed(self) -> [Int] {
   range_list(0, place_count).map(at => @carriers.sum(owner => owner.stores[at].oats))
 }

@@ -157,7 +157,7 @@ fn directions(season: Game, seat: Seat, plan: Plan) -> Text {
 
   // A plan buys all that fits, unless that would spoil it.
   carrier = season.canyon.carriers[seat]
-  for_sale = season.canyon.carriers.sum(owner => owner.store_at(carrier.place).oats)
+  for_sale = season.canyon.feed_at(carrier.place)
   bought = plan.legs[0].bought
   if bought < min(for_sale, carrier.room() + sack_weight * sacks) {
     amount = if bought == 0 { "nothing" } else { "just {oats(bought)}" }

@@ -33,7 +33,7 @@ fn Canyon.position(self, seat: Seat) -> route.Position {
   claim result.feed == @feed()
 
   var feed = no_feed
-  for at in 0..place_count { feed[at] = @carriers.sum(owner => owner.stores[at].oats) }
+  for at, place in Place.all { feed[at] = @feed_at(place) }
   carrier = @carriers[seat]
   route.Position { place: carrier.place, oats: carrier.oats, feed }
 }
@@ -141,10 +141,6 @@ pub fn Canyon.outlook(self, seat: Seat) -> Outlook {
   plan = @plan_home(seat) else return :stranded
   way = plan.places()
   stores =
-    Place.all.filter(place => (place == carrier.place or way.has(place)) and @has_feed(place))
+    Place.all.filter(place => (place == carrier.place or way.has(place)) and @feed_at(place) > 0)
   :at_risk(oats_short, stores)
-}
-
-fn Canyon.has_feed(self, place: Place) -> Bool {
-  @carriers.any(owner => owner.store_at(place).oats > 0)
 }
