@@ -13,8 +13,9 @@ data Trip { descent: List<Place>, sack_count: Size, is_supply: Bool = false }
 // What some trips would earn, and the trail once they're over.
 data Rehearsal { canyon: Canyon, may_pay: Bool, profit: Int = 0, days: Int = 0 }
 
-// Each seat has its own first goal, so that no two bots play alike.
-const first_goals: List<List<Place>> = [
+// The way down that a bot in each seat takes to its first goal, which is where that way ends. They
+// spread the bots over the trail, though three end at the bottom and two at dunes.
+const first_descents: List<List<Place>> = [
   [:juniper, :spring, :cave, :narrows, :bottom],
   [:overlook, :fort, :terrace, :dunes, :bottom],
   [:juniper, :mine, :echo, :narrows],
@@ -52,11 +53,25 @@ fn descents() -> List<List<Place>> {
 pub fn choose(season: Game, seat: Seat, may_pay: Bool) -> List<Action> {
   claim every errand in result { errand is not :buy(_, _) }
 
-  goal = first_goals[seat]
-  trip = best_trip(season, seat, may_pay, next => next.is_supply or next.descent == goal)
-    else best_trip(season, seat, may_pay, next => not next.copies_rival(season, seat))
+  trip = trip_for_first_goal(season, seat, may_pay)
+    else trip_to_anywhere(season, seat, may_pay)
     else return []
   trip.errands(season.canyon.carriers[seat])
+}
+
+// Returns the trip to the seat's first goal, or one that stocks the trail for it. Returns none once
+// that goal is done, and also while no such trip would work and pay.
+fn trip_for_first_goal(season: Game, seat: Seat, may_pay: Bool) -> Trip? {
+  descent = first_descents[seat]
+  goal = descent[descent.size - 1]
+  if season.canyon.carriers[seat].closed.has(goal) { return none }
+  best_trip(season, seat, may_pay, next => next.is_supply or next.descent == descent)
+}
+
+fn trip_to_anywhere(season: Game, seat: Seat, may_pay: Bool) -> Trip? {
+  // Rewards would draw two bots along in step. Without any, no two play alike even if they copy.
+  may_copy = season.canyon.rewards == Rewards()
+  best_trip(season, seat, may_pay, next => may_copy or not next.copies_rival(season, seat))
 }
 
 // Finds the mail trip that earns the most a day, with or without a supply trip before it, and
@@ -92,11 +107,11 @@ fn Trip.sacks(self, carrier: Carrier) -> List<Place> {
 }
 
 // The trip takes some mail, and a rival who has made the same deliveries so far is carrying just
-// that. Rewards would draw two such bots along in step. Without any, no two play alike as it is.
+// that.
 fn Trip.copies_rival(self, season: Game, seat: Seat) -> Bool {
   carriers = season.canyon.carriers
   sacks = Set.of(@sacks(carriers[seat]))
-  season.canyon.rewards != Rewards() and not sacks.is_empty() and season.seats().any(rival => {
+  not sacks.is_empty() and season.seats().any(rival => {
     rival != seat
       and Set.of(carriers[rival].sacks) == sacks
       and Set.of(carriers[rival].delivered) == Set.of(carriers[seat].delivered)
