@@ -154,7 +154,7 @@ fn Bot.follow_trip(edit self, edit season: Game, seat: Seat) -> Text? {
     invariant is_mid_turn(seat, season, trial) and @temper == old @temper
 
     if @errands.is_empty() { return none }
-    action = if trip.purchase(trial.canyon, seat, @errands, @may_pay()) is some((amount, _)) {
+    action = if trip.oats_to_buy(trial.canyon, seat, @errands, @may_pay()) is some(amount) {
       :buy(amount, none)
     } else {
       @errands.remove(0)

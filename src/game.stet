@@ -190,7 +190,12 @@ fn Game.carry_out(edit self, seat: Seat, action: Action) -> List<Event> {
       [:packed(seat, sacks)]
     }
     :buy(amount, name) => {
-      owner = if name is some(named) { @seat_named(named) } else { @cheapest_seller(seat) }
+      owner = if name is some(named) {
+        @seat_named(named)
+      } else {
+        cheapest_seller(@canyon, seat) else fail Refusal.no_store_here
+      }
+
       [:bought(seat, owner, amount, @canyon.buy(seat, owner, amount))]
     }
     :abandon(address) => {
@@ -248,42 +253,25 @@ fn Game.seat_named(self, name: Str) -> Seat {
   @canyon.carriers.find_where(carrier => carrier.name == name) else fail Refusal.no_such_carrier
 }
 
-// The buyer's own oats are the cheapest, and a tie goes to the earlier seat.
-pub fn Game.cheapest_seller(self, buyer: Seat) -> Seat {
-  require buyer < @canyon.carriers.size
-  claim if succeeds { is_best_offer(@canyon.carriers, buyer, result) }
-  claim if fails {
-    every owner in @canyon.carriers { owner.stores[Int(@canyon.carriers[buyer].place)].oats == 0 }
+// Who sells to a buyer who names nobody. The buyer's own oats are the cheapest, and a tie goes to
+// the earlier seat. Returns none if there's no store where the buyer stands.
+pub fn cheapest_seller(canyon: Canyon, buyer: Seat) -> Seat? {
+  require buyer < canyon.carriers.size
+  claim if result is some(seller) {
+    is_best_offer(canyon.carriers, buyer, seller)
+  } else {
+    every owner in canyon.carriers { owner.stores[Int(canyon.carriers[buyer].place)].oats == 0 }
   }
 
-  place = @canyon.carriers[buyer].place
-  var offers = List<(Int, Seat)>()
-  for owner, carrier in @canyon.carriers {
-    invariant every offer in offers {
-      offer.1 < owner and offer_of(@canyon.carriers, buyer, offer.1) == offer.0
-    }
+  place = canyon.carriers[buyer].place
+  if canyon.carriers[buyer].store_at(place).oats > 0 { return buyer }
 
-    invariant every seen in 0..owner {
-      if offer_of(@canyon.carriers, buyer, seen) is some(cost) {
-        any offer in offers { offer.0 == cost and offer.1 == seen }
-      }
-    }
+  cheapest = try canyon.carriers.find_min_by(owner => {
+    store = owner.store_at(place)
+    (store.oats == 0, store.price)
+  })
 
-    store = carrier.store_at(place)
-    if store.oats > 0 {
-      offers.push((if owner == buyer { 0 } else { store.price }, owner))
-    }
-  }
-
-  (_, cheapest) = offers.min() else fail Refusal.no_store_here
-  cheapest
-}
-
-// What each of the owner's oats would cost the buyer, if there are any where the buyer stands.
-spec fn offer_of(carriers: [Carrier], buyer: Seat, owner: Int) -> Int? {
-  if buyer >= carriers.size or owner < 0 or owner >= carriers.size { return none }
-  store = carriers[owner].stores[Int(carriers[buyer].place)]
-  if store.oats == 0 { none } else if owner == buyer { 0 } else { store.price }
+  if canyon.carriers[cheapest].store_at(place).oats > 0 { cheapest } else { none }
 }
 
 // The carrier takes no more turns, but can still win. Their mule and stores stay where they are.

@@ -50,7 +50,7 @@ pub fn next_action(season: Game, seat: Seat) -> Action {
     return :abandon(mule.sacks.min_by(place => place.depth) else panic("the way fits the load"))
   }
 
-  seller = season.cheapest_seller(seat) catch _ { panic("the way buys only what's here") }
+  seller = game.cheapest_seller(season.canyon, seat) else panic("the way buys only what's here")
   :buy(Amount(min(wanted, season.canyon.carriers[seller].store_at(mule.place).oats)), none)
 }
 

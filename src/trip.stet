@@ -148,8 +148,9 @@ fn Rehearsal.after(self, trip: Trip, season: Game, seat: Seat) -> Rehearsal? {
   var canyon = @canyon
   {
     for at, errand in errands {
-      while purchase(canyon, seat, errands[at..], @may_pay) is some((amount, owner)) {
-        _ = canyon.buy(seat, owner, amount)
+      while oats_to_buy(canyon, seat, errands[at..], @may_pay) is some(amount) {
+        seller = game.cheapest_seller(canyon, seat) else panic("a bot buys only what's here")
+        _ = canyon.buy(seat, seller, amount)
       }
 
       match errand {
@@ -168,15 +169,17 @@ fn Rehearsal.after(self, trip: Trip, season: Game, seat: Seat) -> Rehearsal? {
   Rehearsal { canyon, may_pay: @may_pay, profit, days }
 }
 
-// What to buy before the first of these errands, and from whom. Just before a step, a bot takes
-// back as many of its oats as the rest of the trip needs. If it may pay, it also buys what its
-// stores further on would leave it short of.
-pub fn purchase(canyon: Canyon, seat: Seat, errands: [Action], may_pay: Bool) -> (Amount, Seat)? {
+// How many oats to buy from the cheapest seller before the first of these errands. Just before a
+// step, a bot takes back as many of its oats as the rest of the trip needs. If it may pay, it also
+// buys what its stores further on would leave it short of.
+pub fn oats_to_buy(canyon: Canyon, seat: Seat, errands: [Action], may_pay: Bool) -> Amount? {
   require seat < canyon.carriers.size
   spec buyer = canyon.carriers[seat]
   claim may_pay or result is none or buyer.stores[Int(buyer.place)].oats > 0
 
   if errands.first() is not some(:go(_, _)) { return none }
+  seller = try game.cheapest_seller(canyon, seat)
+  if seller != seat and not may_pay { return none }
 
   mule = canyon.carriers[seat]
   var place = mule.place, short = -mule.oats, ahead = List<Place>()
@@ -187,15 +190,7 @@ pub fn purchase(canyon: Canyon, seat: Seat, errands: [Action], may_pay: Bool) ->
     place = to
   }
 
-  var owner = seat
-  if may_pay and mule.store_at(mule.place).oats == 0 {
-    short -= ahead.sum(later => mule.store_at(later).oats)
-    owner = try canyon.carriers.find_min_by(seller => {
-      store = seller.store_at(mule.place)
-      (store.oats == 0, store.price)
-    })
-  }
-
-  for_sale = canyon.carriers[owner].store_at(mule.place).oats
-  (try Amount.of(min(for_sale, min(short, mule.room()))), owner)
+  if seller != seat { short -= ahead.sum(later => mule.store_at(later).oats) }
+  for_sale = canyon.carriers[seller].store_at(mule.place).oats
+  Amount.of(min(for_sale, min(short, mule.room())))
 }
