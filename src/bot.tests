@@ -1,24 +1,12 @@
 import random
 import ./canyon { Canyon }
-import ./command
 import ./game { season_days }
-import ./random_rewards { random_rewards }
+import ./helpers { random_rewards, type_lines }
 import ./rewards { Rewards }
 import ./trail { Place }
 
 const ann = 0
 const cy = 1
-
-// Plays the lines for one seat, and returns the news of them.
-fn type_lines(edit season: Game, seat: Seat, lines: Str) -> ignorable Text {
-  var report = ""
-  for line in lines.split(',') {
-    :act(action) = command.parse(line) else panic("not an action")
-    report.add(news.report(season.play(seat, action), season))
-  }
-
-  report
-}
 
 // Returns the season at ann's turn on that day. Each has typed their lines, and then waited. Bob
 // plays only if he has any.
@@ -33,11 +21,8 @@ fn season_after(
   var season = Game(names, rewards)
   var scripts = [hers, its, his].map(lines => lines.split(',').list())
   while season.day < day and season.turn is some(seat) {
-    type_lines(
-      edit season,
-      seat,
-      if scripts[seat].is_empty() { "wait" } else { scripts[seat].remove(0) },
-    )
+    line = if scripts[seat].is_empty() { "wait" } else { scripts[seat].remove(0) }
+    type_lines(edit season, line, seat)
   }
 
   season
@@ -47,7 +32,7 @@ fn season_after(
 fn Bot.play_days(edit self, edit season: Game, days: Int) -> List<Text> {
   var reports = List<Text>()
   for _ in 0..days {
-    if season.turn == ann { type_lines(edit season, ann, "wait") }
+    if season.turn == ann { type_lines(edit season, "wait", ann) }
     reports.push(@take_turn(edit season, cy))
   }
 
@@ -65,7 +50,7 @@ const is_towed =
 
 fn stranded_on(day: Int) -> Game {
   var season = season_after("go j,go s", to_the_bottom, day)
-  expect type_lines(edit season, ann, "buy 1").ends_with(is_stranded)
+  expect type_lines(edit season, "buy 1", ann).ends_with(is_stranded)
   season
 }
 
@@ -85,7 +70,7 @@ test "a bot calls for no tow after day 25" {
 test "a stranded bot goes home once feed comes, and buys only what its own oats leave short" {
   var bot = Bot(each(Temper.all)), season = stranded_on(12)
   expect bot.play_days(edit season, 1) == ["cy waits.\n"]
-  type_lines(edit season, ann, "store {each(1, 5)} at 10")
+  type_lines(edit season, "store {each(1, 5)} at 10", ann)
   reports = bot.play_days(edit season, 5)
   expect reports[3].starts_with("cy takes back 2 oats, and now carries 3.\n")
   expect reports[3].contains("cy pays ann 10 coins for 1 oat at spring, and now carries 4.\n")
@@ -95,9 +80,9 @@ test "a stranded bot goes home once feed comes, and buys only what its own oats 
 test "a bot that is stranded a second time waits for three turns again" {
   var bot = Bot(:fair), season = stranded_on(12)
   _ = bot.play_days(edit season, 3)
-  type_lines(edit season, ann, "store 1 at 10")
+  type_lines(edit season, "store 1 at 10", ann)
   expect bot.play_days(edit season, 1)[0].starts_with("cy climbs")
-  expect type_lines(edit season, ann, "buy 1").ends_with(is_stranded)
+  expect type_lines(edit season, "buy 1", ann).ends_with(is_stranded)
   expect bot.play_days(edit season, 4) == ["cy waits.\n", "cy waits.\n", "cy waits.\n", is_towed]
 }
 
@@ -105,7 +90,7 @@ test "a fair bot goes down for its own oats if there's time, and else buys a riv
   its = "go j,go m,store 6 at 1,go j,go rim,pack j,go j,deliver,store 8 at 1"
   (day, first_move) = each((28, "cy goes down to mine"), (29, "cy pays ann 3 coins for 1 oat"))
   var bot = Bot(:fair), season = season_after("go j,store 9 at 3", its, day)
-  type_lines(edit season, ann, "buy 8 from cy")
+  type_lines(edit season, "buy 8 from cy", ann)
   expect bot.play_days(edit season, 31 - day)[0].starts_with(first_move)
   expect season.canyon.carriers[cy].place == :rim
 }
@@ -184,7 +169,7 @@ test "between equal costs, a ruthless bot takes the fewest oats, and then the ea
     (3, "{to_the_spring},store 4 at 10", "", "cy takes back 3 oats, and now carries 5.\n"),
   )
   var season = season_after(to_the_bottom.replace("store 5", "store {stored}"), its, 12, his)
-  type_lines(edit season, ann, "wait")
+  type_lines(edit season, "wait", ann)
   expect cheapest_ambushes(season, cy).size == 2
   expect first_turn(:ruthless, season).starts_with(purchase + ann_is_stranded)
 }
@@ -233,7 +218,7 @@ fn wander(edit rng: random.Rng, edit season: Game, seat: Seat) {
     }
 
     _ = season.play(seat, action) catch _ {
-      if rng.chance(0.05) { type_lines(edit season, seat, "wait") }
+      if rng.chance(0.05) { type_lines(edit season, "wait", seat) }
     }
   }
 }
@@ -246,7 +231,7 @@ fn cheapest_ambushes(season: Game, seat: Seat) -> List<Text> {
   for seller in carriers.filter(owner => owner.store_at(carriers[seat].place).oats > 0) {
     for amount in 1..=12 {
       var after = copy season
-      report = type_lines(edit after, seat, "buy {amount} from {seller.name}") catch _ { break }
+      report = type_lines(edit after, "buy {amount} from {seller.name}", seat) catch _ { break }
       cost = carriers[seat].coins - after.canyon.carriers[seat].coins
       if carriers.any(
         rival => report.contains("STRANDED: {rival.name} ") and cost < rival.receipts
@@ -307,7 +292,7 @@ fn play_season(
   var deliveries: List<Text> = List.filled(bots.size, Text())
   while season.turn is some(seat) {
     if seat == person {
-      type_lines(edit season, seat, "wait")
+      type_lines(edit season, "wait", seat)
       continue
     }
 
@@ -343,11 +328,11 @@ test "two to five fair bots earn at least 60 each, and no two deliver alike, in 
 test "a bot whose feed is bought before it sets out stocks up again" {
   var bot = Bot(:fair), season = Game(["ann", "cy"])
   for line in ["go o", "go f", "store 6 at 1"] {
-    type_lines(edit season, ann, line)
+    type_lines(edit season, line, ann)
     _ = bot.take_turn(edit season, cy)
   }
 
-  type_lines(edit season, ann, "buy 6 from cy")
+  type_lines(edit season, "buy 6 from cy", ann)
   expect not bot.play_days(edit season, 27).any(report => report.contains(" pays "))
   expect season.canyon.carriers[cy].coins >= 60 + 70
 }
@@ -477,7 +462,7 @@ test "a person who has delivered alike and packs a bot's mail first makes it pac
   expect packed_after(season, [], temper) == wanted
 
   // Abandoning a sack isn't a delivery.
-  if rng.chance(0.3) and not wanted.has(:echo) { type_lines(edit season, ann, "pack e,abandon e") }
+  if rng.chance(0.3) and not wanted.has(:echo) { type_lines(edit season, "pack e,abandon e", ann) }
   rng.shuffle(edit wanted)
   packed = packed_after(season, wanted, temper, leaves: rng.chance(0.2))
   expect (Set.of(packed) == Set.of(wanted)) == (wanted.is_empty() or rewards == Rewards())

@@ -1,6 +1,6 @@
 import random
 import ./news
-import ./random_rewards { random_rewards }
+import ./helpers { random_rewards }
 import ./view
 
 const ann = 0

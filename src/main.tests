@@ -2,6 +2,7 @@
 import net
 import tasks
 import server/scenarios { checkpoint, close, send_sigterm, wait, write_bytes, write_bytes_until }
+import ./helpers { bot_score }
 
 fn with_server(scenario: fn()) {
   scenarios.run(main, settings: ["--listen", "127.0.0.1:8090"], scenario)
@@ -607,10 +608,11 @@ test "a bot beats a person who pastes a season of waits, and leads the next" wit
     _ = send("ann", "join ann\nbot cy\n")
     heard = send("ann", "start\n" + "wait\n".repeat(30))
     expect heard.count("ann waits.\nIt's cy's turn.\ncy ") == 30
-    (earned, some(rest)) = (heard.cut_text("over.\n  cy (bot): ").1 else "").cut(' ')
-      else panic("cy doesn't lead the scores")
-    expect earned.to_int() is some(coins) and coins >= 110
-    expect rest == "coins\n  ann: 0 coins\ncy wins!\n{roster("cy (bot), ann")}"
+    coins = bot_score(heard, "cy")
+    expect coins >= 110
+    expect heard.ends_with(
+      "over.\n  cy (bot): {coins} coins\n  ann: 0 coins\ncy wins!\n{roster("cy (bot), ann")}"
+    )
 
     (before, prompt) = send("ann", "start\n").cut_text("Day 1 of 30: your turn, ann.")
     expect before.contains("\ncy goes down to ") and prompt is not none
@@ -795,8 +797,7 @@ test "a bot earns a reward, which stays for the next season and goes with the ta
     _ = send("ann", "join ann mesa\nreward bottom 20\nbot cy\n")
     heard = send("ann", "start\n" + "wait\n".repeat(30))
     expect heard.contains("cy brings the season's first mail to bottom: a receipt for 90 coins.\n")
-    earned = heard.cut_text("over.\n  cy (bot): ").1?.cut(' ').0.to_int()
-    expect earned is some(coins) and coins >= 130
+    expect heard.contains("over.\n  cy (bot): ") and bot_score(heard, "cy") >= 130
 
     expect send("ann", "start\n").contains("{last_map_row}Rewards: bottom +20.\n")
     expect send("ann", "map\n").ends_with("{last_map_row}Rewards: bottom +20.\n")

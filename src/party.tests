@@ -1,4 +1,4 @@
-import ./command
+import ./helpers { action_of, between, bot_score }
 
 const ann = 11
 const bob = 12
@@ -118,7 +118,7 @@ fn check_script(script: Str) {
   _ = party.start(noon)
   for line in script.lines() {
     (name, some(typed)) = line.cut('>') else continue
-    :act(action) = command.parse(typed) else panic("not an action")
+    action = action_of(typed)
     heard.add("{line}\n")
     messages = party.act(if name == "ann" { ann } else { bob }, action, noon) catch refusal {
       heard.add(refusal.text)
@@ -259,11 +259,6 @@ fn wait_out_season(bots: Str, rewards: [(Place, Reward)] = []) -> Map<Int, Text>
   days
 }
 
-// The text between the first `from` and the next `to`.
-fn between(text: Str, from: Str, to: u8) -> Text {
-  (text.cut_text(from).1 else panic("it isn't in the text")).cut(to).0
-}
-
 test "a bot doesn't pack its rival's mail for a supply trip" {
   rewards: List<(Place, Reward)> =
     each([(:narrows, 17)], [(:narrows, 14)], [(:bottom, 19), (:narrows, 22)])
@@ -274,9 +269,7 @@ test "a bot doesn't pack its rival's mail for a supply trip" {
 
   mail = between(days[17], "gus packs ", '\n')
   expect mail != between(days[17], "cy packs ", '\n') or mail.starts_with("no mail")
-  for name in ["cy", "di", "ed", "flo", "gus"] {
-    expect between(days[30], "  {name} (bot): ", ' ').to_int() is some(coins) and coins >= 60
-  }
+  for name in ["cy", "di", "ed", "flo", "gus"] { expect bot_score(days[30], name) >= 60 }
 }
 
 test "with no rewards, a lone bot makes its usual deliveries" {

@@ -1,20 +1,8 @@
-import ./command
-
-// Plays lines, each for whoever's turn it is, and returns the news of the last.
-fn play(edit season: Game, lines: Str) -> ignorable Text {
-  var report = ""
-  for line in lines.split(',') {
-    :act(action) = command.parse(line) else panic("not an action")
-    events = season.play(season.turn else panic("the game is over"), action)
-    report = events.map(event => news.describe(event, season)).join("")
-  }
-
-  report
-}
+import ./helpers { type_lines }
 
 fn ann_at_risk() -> Game {
   var season = Game(["ann", "bob"])
-  play(edit season, "pack cave,go j,go o,go s,go s,store 4 at 3,wait,go c,wait")
+  type_lines(edit season, "pack cave,go j,go o,go s,go s,store 4 at 3,wait,go c,wait")
   season
 }
 
@@ -39,7 +27,8 @@ test "look shows the loads, the stores and where every oat is" {
 
 test "a purchase that strands someone is reported with it" {
   var season = ann_at_risk()
-  expect play(edit season, "deliver,buy 2") == """
+  type_lines(edit season, "deliver")
+  expect type_lines(edit season, "buy 2") == """
     bob pays ann 6 coins for 2 oats at spring, and now carries 12.
     STRANDED: ann has no route home with the feed now on the trail.
 
@@ -50,14 +39,14 @@ test "a purchase that strands someone is reported with it" {
 
 test "a carrier is warned of the season's end in time, and loses late receipts" {
   var season = Game(["ann"])
-  play(edit season, "pack mine,go j,go m,deliver")
+  type_lines(edit season, "pack mine,go j,go m,deliver")
   while season.day < 28 {
     expect not prompt(season, 0).contains("WARNING")
-    play(edit season, "wait")
+    type_lines(edit season, "wait")
   }
 
   expect prompt(season, 0).contains("you have 3 turns left, and the way home takes 2.")
-  play(edit season, "wait,wait,go j")
+  type_lines(edit season, "wait,wait,go j")
   expect final_scores(season).contains("ann: 0 coins (receipts for 13 never reached the rim)\n")
 }
 
@@ -68,26 +57,26 @@ test "the fixed screens fit 80 columns" {
 
 test "the prompt shows every store here, with its owner's price" {
   var season = Game(["ann", "bob"])
-  play(edit season, "go j,go j,store 4 at 3,store 2 at 9")
+  type_lines(edit season, "go j,go j,store 4 at 3,store 2 at 9")
   expect prompt(season, 1).ends_with("  Stores here: 4 of ann's at 3, 2 of bob's at 9.\n")
 }
 
 test "the scores put the richest first, and mark whoever has gone" {
   var season = Game(["ann", "bob", "cat"])
-  play(edit season, "go j,go j,go j,wait,store 1 at 2,store 1 at 9,buy 1,wait,buy 1,wait")
+  type_lines(edit season, "go j,go j,go j,wait,store 1 at 2,store 1 at 9,buy 1,wait,buy 1,wait")
   season.retire(2)
   expect look(season).contains("\ncat      juniper    10      9         0  retired")
   expect final_scores(season)
     .ends_with("over.\n  cat (left): 9 coins\n  ann: -2 coins\n  bob: -7 coins\ncat wins!\n")
 
   season = Game(["ann", "bob"])
-  play(edit season, "go j,go j,wait,store 1 at 2,buy 1")
+  type_lines(edit season, "go j,go j,wait,store 1 at 2,buy 1")
   expect final_scores(season).ends_with("over.\n  bob: 2 coins\n  ann: -2 coins\nbob wins!\n")
 }
 
 test "the board counts receipts, and the oats in a deep store" {
   var season = Game(["ann"])
-  play(edit season, "pack j,go j,deliver,go s,go t,go d anyway,store 2 at 1")
+  type_lines(edit season, "pack j,go j,deliver,go s,go t,go d anyway,store 2 at 1")
   screen = look(season)
   expect screen.contains("\nann      dunes     4      0         6  STRANDED")
   expect screen.ends_with("\nOats: 10 issued = 4 carried + 2 stored + 4 eaten.\n")
@@ -95,8 +84,9 @@ test "the board counts receipts, and the oats in a deep store" {
 
 test "even the smallest receipt is reported when it's cashed, and its sack is offered no more" {
   var season = Game(["ann", "bob"])
-  play(edit season, "pack j,go j,pack j o,go j,deliver,wait,wait,deliver,wait,abandon o")
-  expect play(edit season, "go rim").ends_with("bob cashes receipts for 4 coins, and has 4.\n")
+  type_lines(edit season, "pack j,go j,pack j o,go j,deliver,wait,wait,deliver,wait,abandon o")
+  expect type_lines(edit season, "go rim")
+    .ends_with("bob cashes receipts for 4 coins, and has 4.\n")
   expect prompt(season, 1)
     .contains("  Sacks: mine spring fort echo cave terrace narrows dunes bottom\n")
 }
@@ -105,68 +95,74 @@ test "the map and the board show what mail pays now" {
   expect map().contains("bottom             pays 60, or 70 if you're first\n")
 
   var season = Game(["ann"])
-  play(edit season, "pack j,go j,deliver")
+  type_lines(edit season, "pack j,go j,deliver")
   expect look(season).contains("\njuniper       1     4")
   expect look(season).contains("\noverlook      1     6")
 }
 
 test "the prompt says when the way home has no room for all the mail" {
   var season = Game(["ann"])
-  play(edit season, "go j,go s,go t,store 8 at 1,go d anyway,rescue,pack b d n e,go j,go s,go t")
+  type_lines(
+    edit season,
+    "go j,go s,go t,store 8 at 1,go d anyway,rescue,pack b d n e,go j,go s,go t",
+  )
   expect prompt(season, 0).ends_with(
     "  A way home: spring, juniper, rim.\n"
       + "  That way needs more room for oats. It works if you abandon 1 sack.\n"
   )
 
-  play(edit season, "abandon e")
+  type_lines(edit season, "abandon e")
   expect prompt(season, 0).ends_with("  A way home: spring, juniper, rim.\n")
-  play(edit season, "buy 5,go s,go j,go rim")
+  type_lines(edit season, "buy 5,go s,go j,go rim")
 }
 
 test "of two ways home that are as short, the prompt shows the one that spares the mail" {
   var season = Game(["ann"])
-  play(edit season, "go o,store 2 at 1,go s,store 4 at 1,go j,go rim,pack m f e c t,go j,go s")
+  type_lines(
+    edit season,
+    "go o,store 2 at 1,go s,store 4 at 1,go j,go rim,pack m f e c t,go j,go s",
+  )
   expect prompt(season, 0).starts_with("\nDay 9 of 30")
   expect prompt(season, 0).ends_with(
     "  WARNING: you're 4 oats short, and counting on feed at overlook, spring.\n"
       + "  A way home: overlook, rim.\n"
   )
 
-  play(edit season, "buy 2,go o,buy 2,go rim")
+  type_lines(edit season, "buy 2,go o,buy 2,go rim")
   expect season.canyon.carriers[0].place == :rim and season.canyon.carriers[0].sacks.size == 5
 }
 
 test "a sack still has to go if every shortest way needs the room" {
   var season = Game(["ann"])
-  play(edit season, "go o,go s,store 4 at 1,go j,go rim,pack m f e c t,go j,go s")
+  type_lines(edit season, "go o,go s,store 4 at 1,go j,go rim,pack m f e c t,go j,go s")
   expect prompt(season, 0).starts_with("\nDay 8 of 30")
   expect prompt(season, 0).ends_with("It works if you abandon 1 sack.\n")
 }
 
 test "no sack has to go if leaving some feed for the way back makes room" {
   var season = Game(["ann"])
-  play(edit season, "go j,go m,store 1 at 1,go e,store 7 at 1,go n anyway,rescue")
-  play(edit season, "pack c t d b,go j,go m,store 2 at 1")
+  type_lines(edit season, "go j,go m,store 1 at 1,go e,store 7 at 1,go n anyway,rescue")
+  type_lines(edit season, "pack c t d b,go j,go m,store 2 at 1")
   expect prompt(season, 0).ends_with(
     "  A way home: echo, mine, juniper, rim.\n"
       + "  Buy just 1 oat here for now. You'll need the rest when you pass again.\n"
   )
   expect not prompt(season, 0).contains("abandon")
 
-  play(edit season, "buy 1")
+  type_lines(edit season, "buy 1")
   expect prompt(season, 0).contains("  Buy nothing here for now.")
-  play(edit season, "go e,buy 4,go m,buy 2,go j,go rim")
+  type_lines(edit season, "go e,buy 4,go m,buy 2,go j,go rim")
   expect season.canyon.carriers[0].place == :rim and season.canyon.carriers[0].sacks.size == 4
 }
 
 test "a carrier one step from the rim is warned of a step that leaves no time to get back" {
   var season = Game(["ann"])
-  play(edit season, "go j,go m,go e,store 8 at 1,go n anyway,rescue")
-  while season.day < 25 { play(edit season, "wait") }
-  play(edit season, "pack j o m f,go j,deliver")
+  type_lines(edit season, "go j,go m,go e,store 8 at 1,go n anyway,rescue")
+  while season.day < 25 { type_lines(edit season, "wait") }
+  type_lines(edit season, "pack j o m f,go j,deliver")
   expect prompt(season, 0)
     .ends_with("  WARNING: 4 turns may be too few to get home if you go to mine.\n")
 
-  play(edit season, "go m")
+  type_lines(edit season, "go m")
   expect prompt(season, 0).contains("you have 3 turns left, and the way home takes 4.")
 }
