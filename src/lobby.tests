@@ -1,5 +1,52 @@
 import random
 
+const table_names = ["east", "west"]
+
+const common_lines = [
+  "start", "look", "wait", "wait", "go j", "go s", "go c", "go rim", "go n anyway", "pack j s",
+  "deliver", "store 4 at 3", "buy 1", "buy 2 from p0", "abandon s", "rescue",
+  "bot p1", "bot p2 ruthless", "dismiss p1", "reward b 20", "reward d 30", "reward b 0",
+]
+
+const busy = "That table is busy. Try again in a moment.\n"
+
+fn connect() -> ClientId { shared_state.change(Shared, (lobby, _) => lobby.connect()) }
+
+fn read_outbox(id: ClientId) -> Text {
+  shared_state.change(Shared, (lobby, _) => lobby.take_outbox(id)).text
+}
+
+// Returns the refusal, if there is one.
+fn try_line(id: ClientId, line: Str) -> Text? {
+  order = command.parse(line)
+  shared_state.change(Shared, (lobby, tx) => lobby.run(edit tx, id, order)) catch refusal {
+    return refusal.text
+  }
+
+  none
+}
+
+// Sets a reward until the table is busy, and returns how many times it could.
+fn use_up_allowance(id: ClientId) -> Int {
+  var count = 0
+  while count < 1000 and try_line(id, "reward bottom 1") is none { count += 1 }
+  count
+}
+
+fn Lobby.boards(self) -> List<Text?> {
+  table_names.map(name => @parties.get(name).map(seated => seated.look() + seated.map()))
+}
+
+// Names are as long as they can be, since that makes the most news.
+fn with_longest_names(order: Command, id: ClientId) -> Command {
+  match order {
+    :join(_, _) => :join(id.zero_pad(16), "canyon")
+    :bot(name, temper) => :bot((name.size % 4).zero_pad(16), temper)
+    :dismiss(name) => :dismiss((name.size % 4).zero_pad(16))
+    else => order
+  }
+}
+
 test "nothing is kept once everyone has gone" {
   var lobby = Lobby {}, tx = Tx.for_test()
   ids = [lobby.connect(), lobby.connect()]
@@ -16,14 +63,6 @@ test "the outbox of a client that doesn't read stops growing" {
   outbox = lobby.take_outbox(id)
   expect outbox.is_last and outbox.text.size < max_outbox_size + 100
 }
-
-const table_names = ["east", "west"]
-
-const common_lines = [
-  "start", "look", "wait", "wait", "go j", "go s", "go c", "go rim", "go n anyway", "pack j s",
-  "deliver", "store 4 at 3", "buy 1", "buy 2 from p0", "abandon s", "rescue",
-  "bot p1", "bot p2 ruthless", "dismiss p1", "reward b 20", "reward d 30", "reward b 0",
-]
 
 // The claims say nothing of a call that panics, or of whom the lobby tells.
 test "however clients come and go, each hears their own table and no other" (seed: u32) {
@@ -67,20 +106,6 @@ test "however clients come and go, each hears their own table and no other" (see
   }
 }
 
-fn Lobby.boards(self) -> List<Text?> {
-  table_names.map(name => @parties.get(name).map(seated => seated.look() + seated.map()))
-}
-
-// Names are as long as they can be, since that makes the most news.
-fn with_longest_names(order: Command, id: ClientId) -> Command {
-  match order {
-    :join(_, _) => :join(id.zero_pad(16), "canyon")
-    :bot(name, temper) => :bot((name.size % 4).zero_pad(16), temper)
-    :dismiss(name) => :dismiss((name.size % 4).zero_pad(16))
-    else => order
-  }
-}
-
 // Each visitor joins ann's table, gives the same orders, and hangs up once `crowd` more have come.
 // Ann reads 125 bytes a millisecond, and no network holds any for her.
 test "whatever visitors keep doing between seasons, a slow reader stays within her outbox" (
@@ -90,7 +115,7 @@ test "whatever visitors keep doing between seasons, a slow reader stays within h
   var rng = random.new(seed), visitors = List<ClientId>(), unread = 0
   crowd = rng.below(7)
   ann = connect()
-  expect type_line(ann, "join ann") is none
+  expect try_line(ann, "join ann") is none
   visit: List<Command> = [:join("", "")] + orders.first_items(6)
   for _ in 0..800 {
     id = connect()
@@ -106,7 +131,7 @@ test "whatever visitors keep doing between seasons, a slow reader stays within h
       shared_state.change(Shared, (lobby, tx) => lobby.disconnect(edit tx, gone))
     }
 
-    unread += heard_by(ann).size
+    unread += read_outbox(ann).size
     expect unread <= max_outbox_size
     if rng.chance(0.005) {
       ms = rng.below(1 << rng.below(12))
@@ -116,37 +141,12 @@ test "whatever visitors keep doing between seasons, a slow reader stays within h
   }
 }
 
-const busy = "That table is busy. Try again in a moment.\n"
-
-fn connect() -> ClientId { shared_state.change(Shared, (lobby, _) => lobby.connect()) }
-
-fn heard_by(id: ClientId) -> Text {
-  shared_state.change(Shared, (lobby, _) => lobby.take_outbox(id)).text
-}
-
-// Returns the refusal, if there is one.
-fn type_line(id: ClientId, line: Str) -> Text? {
-  order = command.parse(line)
-  shared_state.change(Shared, (lobby, tx) => lobby.run(edit tx, id, order)) catch refusal {
-    return refusal.text
-  }
-
-  none
-}
-
-// Sets a reward until the table is busy, and returns how many times it could.
-fn use_up_allowance(id: ClientId) -> Int {
-  var count = 0
-  while count < 1000 and type_line(id, "reward bottom 1") is none { count += 1 }
-  count
-}
-
 test "a table takes 120 changes at once and then 30 a second, and refused lines don't count"
     with Shared = new() {
   (ann, eve) = (connect(), connect())
-  expect type_line(ann, "join ann") is none
+  expect try_line(ann, "join ann") is none
   for _ in 0..200 {
-    expect type_line(eve, "join ann") is some(refusal) and refusal != busy
+    expect try_line(eve, "join ann") is some(refusal) and refusal != busy
   }
 
   expect use_up_allowance(ann) == 119
@@ -158,25 +158,25 @@ test "a busy table refuses a change, which nobody hears of and which can be trie
     with Shared = new() {
   (ann, bob, eve) = (connect(), connect(), connect())
   for (id, line) in [(ann, "join ann"), (ann, "bot cy"), (bob, "join bob")] {
-    expect type_line(id, line) is none
+    expect try_line(id, line) is none
   }
 
   _ = use_up_allowance(bob)
-  for id in [ann, bob, eve] { _ = heard_by(id) }
+  for id in [ann, bob, eve] { _ = read_outbox(id) }
   (typist, line) =
     each((eve, "join eve"), (bob, "bot di"), (bob, "dismiss cy"), (ann, "reward e 5"))
   before = shared_state.read(Shared, lobby => copy lobby.parties.at("canyon"))
-  expect type_line(typist, line) == busy
+  expect try_line(typist, line) == busy
   expect shared_state.read(Shared, lobby => copy lobby.parties.at("canyon")) == before
-  for id in [ann, bob, eve] { expect heard_by(id) == "" }
+  for id in [ann, bob, eve] { expect read_outbox(id) == "" }
 
   _ = tasks.sleep(34ms)
-  expect type_line(typist, line) is none
+  expect try_line(typist, line) is none
 }
 
 test "a busy table holds back nothing else, and no other table" with Shared = new() {
   (ann, bob, cat, dan) = (connect(), connect(), connect(), connect())
-  for id in [ann, bob, cat] { expect type_line(id, "join p{id}") is none }
+  for id in [ann, bob, cat] { expect try_line(id, "join p{id}") is none }
   _ = use_up_allowance(ann)
   for (id, lines) in [
     (bob, "leave"),
@@ -184,8 +184,8 @@ test "a busy table holds back nothing else, and no other table" with Shared = ne
     (ann, "look,map,rules,help,start,pack j,go j"),
     (dan, "join dan mesa,bot cy,reward bottom 5,start"),
   ] {
-    for line in lines.split(',') { expect type_line(id, line) is none }
+    for line in lines.split(',') { expect try_line(id, line) is none }
   }
 
-  expect type_line(ann, "bot cy") == "Bots can only sit down between seasons.\n"
+  expect try_line(ann, "bot cy") == "Bots can only sit down between seasons.\n"
 }

@@ -1,21 +1,54 @@
-import ./helpers { action_of, between, bot_score }
+import ./command
+import ./helpers { between, bot_score }
 
-const ann = 11
-const bob = 12
+pub const ann = 11
+pub const bob = 12
 const cat = 13
-const noon = MonotonicTime.distant_past() + 12h
+pub const noon = MonotonicTime.distant_past() + 12h
 
-fn started() -> Party {
+pub fn client_named(name: Str) -> ClientId {
+  match name {
+    "ann" => ann
+    "bob" => bob
+    "cat" => cat
+    else => panic("nobody has that name")
+  }
+}
+
+// Sets up a table by lines that are separated by commas, and starts its season at noon.
+pub fn started(setup: Str = "join ann,join bob,join cat") -> Party {
   var party = Party()
-  _ = party.join(ann, "ann")
-  _ = party.join(bob, "bob")
-  _ = party.join(cat, "cat")
+  for line in setup.split(',') {
+    _ = match command.parse(line) {
+      :join(name, _) => party.join(client_named(name), name)
+      :bot(name, temper) => party.seat_bot(name, temper)
+      :reward(place, coins) => party.set_reward(ann, place, coins)
+      else => panic("that doesn't set up a table")
+    }
+  }
+
   _ = party.start(noon)
   party
 }
 
-fn heard_by(client: ClientId, messages: [Message]) -> Text {
+pub fn heard_by(client: ClientId, messages: [Message]) -> Text {
   messages.filter(message => message.to == client).map(message => message.text).join("")
+}
+
+// Six turns have run out, so everyone is away, and it's ann's turn on day 3.
+fn all_away() -> Party {
+  var party = started()
+  for turn in 1..=6 { _ = party.skip_turn_if_overdue(noon + 2m * turn) }
+  party
+}
+
+const day_3 = noon + 12m
+
+// Ann sets up a table and waits out its season. Returns what she hears after her move on each day.
+fn wait_out_season(setup: Str) -> Map<Int, Text> {
+  var party = started("join ann,{setup}"), days = Map<Int, Text>()
+  for day in 1..=30 { days[day] = heard_by(ann, party.act(ann, :wait, noon)) }
+  days
 }
 
 test "a table refuses a taken name, a seventh player and a latecomer" {
@@ -67,15 +100,6 @@ test "free actions don't buy time, and a player alone has no clock" {
   expect party.skip_turn_if_overdue(noon + 1h).is_empty()
 }
 
-// Six turns have run out, so everyone is away, and it's ann's turn on day 3.
-fn all_away() -> Party {
-  var party = started()
-  for turn in 1..=6 { _ = party.skip_turn_if_overdue(noon + 2m * turn) }
-  party
-}
-
-const day_3 = noon + 12m
-
 test "coming back restarts no clock" {
   var party = all_away()
   expect heard_by(cat, party.hear_from(ann)) == "ann is back.\n"
@@ -109,128 +133,8 @@ test "an away player can win, and the next season begins with no turns missed" {
     == "bob is out of time.\nbob waits.\nIt's cat's turn.\n"
 }
 
-// Plays a season for ann and bob. Each line of the script that begins with a name and ">" is typed
-// by that player. The lines after it are the news that both get, or else the typist's refusal.
-fn check_script(script: Str) {
-  var party = Party(), heard = ""
-  _ = party.join(ann, "ann")
-  _ = party.join(bob, "bob")
-  _ = party.start(noon)
-  for line in script.lines() {
-    (name, some(typed)) = line.cut('>') else continue
-    action = action_of(typed)
-    heard.add("{line}\n")
-    messages = party.act(if name == "ann" { ann } else { bob }, action, noon) catch refusal {
-      heard.add(refusal.text)
-      continue
-    }
-
-    expect messages[..2].map(message => message.to) == [ann, bob]
-    expect messages[0].text == messages[1].text
-    heard.add(messages[0].text)
-  }
-
-  expect heard == script + "\n"
-}
-
-test "the news gives the right names, oats and coins" {
-  check_script("""
-    ann> pack juniper mine
-    ann packs mail for juniper, mine, leaving room for 8 oats.
-    ann> go juniper
-    ann goes down to juniper, with 7 oats left.
-    bob> pack juniper
-    bob packs mail for juniper, leaving room for 10 oats.
-    bob> go juniper
-    bob goes down to juniper, with 9 oats left.
-    ann> deliver
-    ann brings the season's first mail to juniper: a receipt for 6 coins.
-    bob> store 5 at 7
-    bob stores 5 oats at juniper, at 7 coins an oat.
-    ann> abandon mine
-    ann abandons the sack for mine.
-    ann> buy 3
-    ann pays bob 21 coins for 3 oats at juniper, and now carries 10.
-    ann> go rim
-    ann climbs to rim, with 8 oats left.
-    ann cashes receipts for 6 coins, and has -15.
-    bob> buy 2
-    bob takes back 2 oats, and now carries 6.
-    bob> deliver
-    bob brings mail to juniper: a receipt for 4 coins.
-    """)
-}
-
-test "the news follows a carrier into danger and out of it" {
-  check_script("""
-    bob> wait
-    It isn't your turn.
-    ann> go juniper
-    ann goes down to juniper, with 11 oats left.
-    bob> go juniper
-    bob goes down to juniper, with 11 oats left.
-    ann> store 10 at 2
-    ann stores 10 oats at juniper, at 2 coins an oat.
-    WARNING: ann is 1 oat short, and is counting on feed at juniper.
-    bob> wait
-    bob waits.
-    ann> go mine
-    WARNING: you would be stranded at mine. If you mean it: go mine anyway
-    ann> buy 1
-    ann takes back 1 oat, and now carries 2.
-    ann is out of danger.
-    ann> rescue
-    The ranger only comes for the stranded, and you have a way home.
-    ann> go mine anyway
-    ann goes down to mine, with 1 oat left.
-    STRANDED: ann has no route home with the feed now on the trail.
-    bob> wait
-    bob waits.
-    ann> go juniper anyway
-    That takes 2 oats, and you have 1.
-    ann> rescue
-    The ranger tows ann to the rim, for 5 coins and any receipts.
-    ann is out of danger.
-    """)
-}
-
-test "each refusal says what's wrong" {
-  check_script("""
-    ann> store 1 at 1
-    Oats are free at the rim. Leave your store further down.
-    ann> go spring
-    From rim you can go to: juniper, overlook.
-    ann> pack mine mine
-    The post office has no more mail for you to take to mine.
-    ann> go juniper
-    ann goes down to juniper, with 11 oats left.
-    bob> go juniper
-    bob goes down to juniper, with 11 oats left.
-    ann> pack mine
-    Mail is packed at the rim.
-    ann> deliver
-    You have no sack for juniper.
-    ann> buy 1
-    There's no store here.
-    ann> buy 1 from bob
-    They have no store here.
-    ann> buy 1 from dan
-    Nobody in this game has that name.
-    ann> store 3 at 1
-    ann stores 3 oats at juniper, at 1 coin an oat.
-    bob> buy 4
-    That store has only 3 oats.
-    bob> buy 2
-    There's only room for 1 on your mule. An oat weighs 1, and a sack 2.
-    """)
-}
-
 test "bots move as soon as a person leaves on their turn, and anyone can dismiss them" {
-  var party = Party(), messages = List<Message>()
-  _ = party.join(ann, "ann")
-  _ = party.seat_bot("cy", :ruthless)
-  _ = party.join(bob, "bob")
-  _ = party.start(noon)
+  var party = started("join ann,bot cy ruthless,join bob"), messages = List<Message>()
   heard = heard_by(bob, party.leave(ann, noon))
   expect heard.starts_with("ann leaves the table.\nIt's cy's turn.\ncy ")
   expect heard.contains("Day 1 of 30: your turn, bob.")
@@ -242,27 +146,9 @@ test "bots move as soon as a person leaves on their turn, and anyone can dismiss
   expect heard_by(bob, party.dismiss("cy")) == "cy leaves the table.\n"
 }
 
-// Ann starts a season with these fair bots and rewards.
-fn started_with(bots: Str, rewards: [(Place, Reward)] = []) -> Party {
-  var party = Party()
-  _ = party.join(ann, "ann")
-  for name in bots.words() { _ = party.seat_bot(name, :fair) }
-  for (place, coins) in rewards { _ = party.set_reward(ann, place, coins) }
-  _ = party.start(noon)
-  party
-}
-
-// Ann waits out that season. Returns what she hears after her move on each day.
-fn wait_out_season(bots: Str, rewards: [(Place, Reward)] = []) -> Map<Int, Text> {
-  var party = started_with(bots, rewards), days = Map<Int, Text>()
-  for day in 1..=30 { days[day] = heard_by(ann, party.act(ann, :wait, noon)) }
-  days
-}
-
 test "a bot doesn't pack its rival's mail for a supply trip" {
-  rewards: List<(Place, Reward)> =
-    each([(:narrows, 17)], [(:narrows, 14)], [(:bottom, 19), (:narrows, 22)])
-  days = wait_out_season("cy di ed flo gus", rewards)
+  rewards = each("reward narrows 17", "reward narrows 14", "reward bottom 19,reward narrows 22")
+  days = wait_out_season("bot cy,bot di,bot ed,bot flo,bot gus,{rewards}")
   for name in ["cy", "gus"] {
     expect days[11].contains("{name} brings the season's first mail to bottom")
   }
@@ -273,7 +159,7 @@ test "a bot doesn't pack its rival's mail for a supply trip" {
 }
 
 test "with no rewards, a lone bot makes its usual deliveries" {
-  days = wait_out_season("cy")
+  days = wait_out_season("bot cy")
   expect days.filter_map((day, heard) => {
     if heard.contains(" brings ") { "{between(heard, "first mail to ", ':')} {day}" } else { none }
   }) == ["bottom 11", "overlook 18", "terrace 24", "dunes 26"]
