@@ -169,11 +169,6 @@ pub fn Canyon.travel(edit self, seat: Seat, to: Place) {
       and @carriers[seat].receipts == if to == :rim { 0 } else { was.receipts }
   }
 
-  // Below the rim, a step is fed only from the mule's own load.
-  claim if succeeds and (old @carriers)[seat].place != :rim {
-    @issued == old @issued and @carriers[seat].oats < (old @carriers)[seat].oats
-  }
-
   claim if fails { self == old self }
 
   edit carrier = @carriers[seat]

@@ -150,14 +150,7 @@ pub fn Game.play(edit self, seat: Seat, action: Action) -> List<Event> {
     }
   }
 
-  // Nobody is announced as stranded who has a route home.
-  claim if succeeds {
-    every event in result {
-      if event is :outlook_changed(who, :stranded) { @canyon.is_stranded(who) }
-    }
-  }
-
-  // Every warning and all-clear is true too.
+  // Every warning and all-clear is true, so nobody is announced as stranded who has a route home.
   claim if succeeds {
     every event in result {
       if event is :outlook_changed(who, told) { danger_told(told) == danger_of(@canyon, who) }
