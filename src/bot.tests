@@ -187,7 +187,7 @@ test "a bot that is stranded a second time waits for three turns again" {
 test "a bot begins a season afresh, however its last one ended" {
   var bot = Bot(each(Temper.all)), season = stranded_on(23)
   _ = play_days(edit bot, edit season, 8)
-  var next = Game(["ann", "cy"])
+  var next = Game(["ann", "cy"], Rewards())
   _ = play_days(edit bot, edit next, 30)
   expect next.canyon.carriers[cy].coins >= 110
 }
@@ -279,7 +279,7 @@ test "a fair bot takes back its own oats though a rival is counting on them" {
 
 // Three others wander throughout, and the bot takes over a wanderer's mule on some day.
 test "from any position, a bot stays in time, and a fair one on its own oats" (seed: u32) {
-  var rng = random.new(seed), season = Game(["p0", "p1", "p2", "p3"])
+  var rng = random.new(seed), season = Game(["p0", "p1", "p2", "p3"], Rewards())
   var bot = Bot(Temper.all[rng.below(2)])
   its_seat = rng.below(4)
   first_day = rng.between(1, season_days)
@@ -296,7 +296,7 @@ test "from any position, a bot stays in time, and a fair one on its own oats" (s
 test "at a table of any bots, none is stranded or late but by a rival's purchase" (seed: u32) {
   var rng = random.new(seed)
   names = List.filled_by(rng.between(2, 6), seat => "p{seat}")
-  var season = Game(names)
+  var season = Game(names, Rewards())
   var bots = names.map(_ => if rng.chance(0.3) { none } else { Bot(Temper.all[rng.below(2)]) })
   while season.turn is some(seat) {
     if edit bots[seat] is some(bot) {

@@ -43,7 +43,7 @@ pub type Refusal =
 
 pub type Canyon {
   pub readonly carriers: List<Carrier>,
-  pub readonly rewards: Rewards = Rewards(),
+  pub readonly rewards: Rewards,
   pub readonly issued: Int = 0,
   pub readonly eaten: Int = 0,
 }
@@ -102,7 +102,7 @@ spec fn changes_only(seat: Seat, before: [Carrier], after: [Carrier]) -> Bool {
     and every other in 0..before.size { other == seat or after[other] == before[other] }
 }
 
-pub fn Canyon.new(rewards: Rewards = Rewards()) -> Canyon { Canyon { carriers: [], rewards } }
+pub fn Canyon.new(rewards: Rewards) -> Canyon { Canyon { carriers: [], rewards } }
 
 pub fn Canyon.add_carrier(edit self, name: Str) {
   // A carrier begins at the rim, with nothing.

@@ -2,7 +2,7 @@ const ann = 0
 const bob = 1
 
 fn two_carriers() -> Canyon {
-  var canyon = Canyon()
+  var canyon = Canyon(Rewards())
   canyon.add_carrier("ann")
   canyon.add_carrier("bob")
   canyon
@@ -172,7 +172,8 @@ test "a real mule can follow the way home within its load" (
   var seller = Carrier { name: "bob" }
   for at in 1..place_count { walker.stores[at].oats = handfuls[at] }
   seller.stores[Int(pile.0)].oats = pile.1
-  var canyon = Canyon { carriers: [walker, seller], issued: oats + handfuls[1..].sum() + pile.1 }
+  issued = oats + handfuls[1..].sum() + pile.1
+  var canyon = Canyon { carriers: [walker, seller], rewards: Rewards(), issued }
 
   way = canyon.way_home(ann) else return
   for address in Place.all[1..1 + sack_count] { canyon.unload_sack(ann, address) }

@@ -59,7 +59,7 @@ pub type Game {
     @canyon == old @canyon and @first_mail_day == old @first_mail_day
   }
 
-pub fn Game.new(names: [Text], rewards: Rewards = Rewards()) -> Game {
+pub fn Game.new(names: [Text], rewards: Rewards) -> Game {
   require not names.is_empty()
   claim result.day == 1 and result.turn == 0 and result.first_mail_day.is_empty()
   claim result.playing.size == names.size and every at, seat in result.playing { seat == at }

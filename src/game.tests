@@ -21,7 +21,7 @@ fn Game.run(edit self, seat: Seat, actions: [Action]) -> ignorable List<Event> {
 }
 
 test "turns go round, and only a whole move uses one" {
-  var game = Game(["ann", "bob"])
+  var game = Game(["ann", "bob"], Rewards())
   expect game.play(bob, :wait) fails Refusal.not_your_turn
   _ = game.play(ann, :pack([:mine]))
   expect game.play(ann, :deliver) fails canyon.Refusal.no_sack(:rim)
@@ -34,7 +34,7 @@ test "turns go round, and only a whole move uses one" {
 }
 
 test "everyone who delivers on a place's first day gets the bonus" {
-  var game = Game(["ann", "bob", "cat"])
+  var game = Game(["ann", "bob", "cat"], Rewards())
   for seat in [ann, bob, cat] { game.run(seat, [:pack([:juniper]), go(:juniper)]) }
   expect game.run(bob, [:deliver]) == [:delivered(bob, 6, true)]
   expect game.run(cat, [:deliver]) == [:delivered(cat, 6, true)]
@@ -49,7 +49,7 @@ test "everyone who delivers on a place's first day gets the bonus" {
 }
 
 test "a step that would strand a carrier has to be insisted on" {
-  var game = Game(["ann"])
+  var game = Game(["ann"], Rewards())
   game.run(ann, [go(:juniper), go(:mine), go(:echo), go(:narrows)])
   expect game.play(ann, go(:bottom)) fails Refusal.would_be_stranded(:bottom)
   expect game.play(ann, :go(:bottom, true))
@@ -57,7 +57,7 @@ test "a step that would strand a carrier has to be insisted on" {
 }
 
 test "a warning comes first, then the stranding, then the relief" {
-  var game = Game(["ann", "bob"])
+  var game = Game(["ann", "bob"], Rewards())
   game.run(ann, [:pack([:cave]), go(:juniper), go(:spring), :store(4, 3)])
   expect game.run(ann, [go(:cave)])[1..] == [:outlook_changed(ann, :at_risk(3, [:spring]))]
   expect game.run(bob, [go(:overlook), go(:spring), :buy(2, none)])
@@ -67,7 +67,7 @@ test "a warning comes first, then the stranding, then the relief" {
 }
 
 test "a buyer gets their own oats first, or else the cheapest, unless they name an owner" {
-  var game = Game(["ann", "bob", "cat"])
+  var game = Game(["ann", "bob", "cat"], Rewards())
   game.run(ann, [go(:juniper), :store(1, 7)])
   game.run(bob, [go(:juniper), :store(2, 3)])
   game.run(cat, [go(:juniper), :store(1, 9), go(:mine), go(:juniper)])
@@ -82,7 +82,7 @@ test "a buyer gets their own oats first, or else the cheapest, unless they name 
 }
 
 test "between equal prices, the earlier seat sells, even if it has too few" {
-  var game = Game(["ann", "bob", "cat"])
+  var game = Game(["ann", "bob", "cat"], Rewards())
   game.run(bob, [go(:juniper), :store(2, 4)])
   game.run(ann, [go(:juniper), :store(1, 4)])
   game.run(cat, [go(:juniper), go(:mine), go(:juniper), :wait])
@@ -92,7 +92,7 @@ test "between equal prices, the earlier seat sells, even if it has too few" {
 }
 
 test "the season ends after everyone's turn on its last day" {
-  var game = Game(["ann", "bob"])
+  var game = Game(["ann", "bob"], Rewards())
   for _ in 0..30 {
     _ = game.play(ann, :wait)
     _ = game.play(bob, :wait)
@@ -102,7 +102,7 @@ test "the season ends after everyone's turn on its last day" {
 }
 
 test "a retired carrier's turns are skipped, and the game ends with the last carrier" {
-  var game = Game(["ann", "bob", "cat"])
+  var game = Game(["ann", "bob", "cat"], Rewards())
   game.retire(ann)
   expect game.turn == bob
   game.retire(cat)
@@ -130,7 +130,7 @@ fn random_action(edit rng: random.Rng, carrier: canyon.Carrier) -> Action {
 test "in any season, what players are told matches the state of play" (seed: u32) {
   var rng = random.new(seed)
   names = List.filled_by(rng.between(1, 6), seat => "p{seat}")
-  var game = Game(names), turns = 0, deliveries = Set<(Seat, Place)>()
+  var game = Game(names, Rewards()), turns = 0, deliveries = Set<(Seat, Place)>()
   var coins = List.filled(names.size, 0), receipts = List.filled(names.size, 0)
   var outlooks = List.filled(names.size, Outlook.safe)
 
@@ -140,7 +140,7 @@ test "in any season, what players are told matches the state of play" (seed: u32
     events = game.play(seat, action) catch _ { continue }
     if action.ends_turn() { turns += 1 }
     for event in events {
-      expect news.describe(event, game).ends_with("\n")
+      expect news.report([event], game).ends_with("\n")
       match event {
         :bought(buyer, owner, _, cost) => {
           coins[buyer] -= cost
@@ -169,7 +169,8 @@ test "in any season, what players are told matches the state of play" (seed: u32
     }
 
     expect view.prompt(game, seat).contains("STRANDED") == (outlooks[seat] is :stranded)
-    expect view.look(game).count("STRANDED") == outlooks.count(outlook => outlook is :stranded)
+    expect view.look(game, bots: Map()).count("STRANDED")
+      == outlooks.count(outlook => outlook is :stranded)
     for who, carrier in game.canyon.carriers {
       expect (carrier.coins, carrier.receipts) == (coins[who], receipts[who])
       expect game.canyon.outlook(who) == outlooks[who]
@@ -183,7 +184,7 @@ test "in any season, what players are told matches the state of play" (seed: u32
 test "in any season, the scores rank everyone who began it, whoever has left" (seed: u32) {
   var rng = random.new(seed)
   names = List.filled_by(rng.between(1, 6), seat => "p{seat}")
-  var game = Game(names), gone = Set<Seat>()
+  var game = Game(names, Rewards()), gone = Set<Seat>()
   while game.turn is some(seat) {
     if rng.chance(0.005) {
       leaver = rng.below(names.size)
@@ -196,7 +197,7 @@ test "in any season, the scores rank everyone who began it, whoever has left" (s
 
   carriers = game.canyon.carriers
   ranked = List.filled_by(names.size, seat => (-carriers[seat].coins, seat)).sorted()
-  lines = view.final_scores(game).lines()[2..].map(line => copy line)
+  lines = view.final_scores(game, bots: Map()).lines()[2..].map(line => copy line)
   expect lines.size == names.size + 1
   for at, (_, seat) in ranked {
     label = if gone.has(seat) { "p{seat} (left)" } else { "p{seat}" }
@@ -215,7 +216,7 @@ fn descend(edit trail_state: Canyon, seat: Seat, place: Place) {
 
 // It's ann's turn, somewhere below the rim, and carriers who have since left have stored some feed.
 fn random_plight(edit rng: random.Rng, day: Int) -> Game {
-  var trail_state = Canyon()
+  var trail_state = Canyon(Rewards())
   trail_state.add_carrier("ann")
   trail_state.pack(ann, rng.sample(Place.all[1..], rng.below(6)))
   for _ in 0..rng.between(1, 6) {
@@ -349,7 +350,8 @@ test "nobody's own step leaves them too late to get home without a warning first
 
 // The figure in the PAYS column of `look`.
 fn pay_shown(game: Game, place: Place) -> Int {
-  row = view.look(game).cut_text("\n{place.name} ").1 else panic("the place has no row")
+  row = view.look(game, bots: Map()).cut_text("\n{place.name} ").1
+    else panic("the place has no row")
   row.words().get(1)?.to_int() else panic("the row has no pay")
 }
 

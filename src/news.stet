@@ -20,7 +20,7 @@ pub fn report(events: [Event], after: Game) -> Text {
 }
 
 // `after` is the game once the event has happened.
-pub fn describe(event: Event, after: Game) -> Text {
+fn describe(event: Event, after: Game) -> Text {
   carriers = after.canyon.carriers
   match event {
     :packed(seat, sacks) => {

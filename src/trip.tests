@@ -74,7 +74,7 @@ test "two to five fair bots earn at least 60 each, and no two deliver alike, in 
 }
 
 test "a bot whose feed is bought before it sets out stocks up again" {
-  var bot = Bot(:fair), season = Game(["ann", "cy"])
+  var bot = Bot(:fair), season = Game(["ann", "cy"], Rewards())
   for line in ["go o", "go f", "store 6 at 1"] {
     type_lines(edit season, line, ann)
     _ = bot.take_turn(edit season, cy)

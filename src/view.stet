@@ -201,7 +201,7 @@ pub fn title(name: Str, bots: Bots) -> Text {
   if bots.get(name) is some(temper) { "{name} ({temper.label})" } else { name }
 }
 
-pub fn look(season: Game, bots: Bots = Map()) -> Text {
+pub fn look(season: Game, bots: Bots) -> Text {
   carriers = season.canyon.carriers
   carried = carriers.sum(carrier => carrier.oats)
   stored = carriers.sum(carrier => carrier.stores.sum(store => store.oats))
@@ -246,7 +246,7 @@ fn place_table(season: Game) -> Text {
   unicode.format_table(rows, [:left, :right, :right])
 }
 
-pub fn final_scores(season: Game, bots: Bots = Map()) -> Text {
+pub fn final_scores(season: Game, bots: Bots) -> Text {
   carriers = season.canyon.carriers
   var text = "\nSnow closes the trail, and the season is over.\n"
   for seat in season.seats().sorted_by(player => -carriers[player].coins) {

@@ -1,7 +1,7 @@
 import ./helpers { type_lines }
 
 fn ann_at_risk() -> Game {
-  var season = Game(["ann", "bob"])
+  var season = Game(["ann", "bob"], Rewards())
   type_lines(edit season, "pack cave,go j,go o,go s,go s,store 4 at 3,wait,go c,wait")
   season
 }
@@ -19,7 +19,7 @@ test "the prompt shows a carrier at risk the way home" {
 }
 
 test "look shows the loads, the stores and where every oat is" {
-  screen = look(ann_at_risk())
+  screen = look(ann_at_risk(), bots: Map())
   expect screen.contains("\nann      cave       3      0         0  at risk  cave\n")
   expect screen.contains("\nspring        2    13  4 of ann's at 3\n")
   expect screen.ends_with("\nOats: 22 issued = 13 carried + 4 stored + 5 eaten.\n")
@@ -38,7 +38,7 @@ test "a purchase that strands someone is reported with it" {
 }
 
 test "a carrier is warned of the season's end in time, and loses late receipts" {
-  var season = Game(["ann"])
+  var season = Game(["ann"], Rewards())
   type_lines(edit season, "pack mine,go j,go m,deliver")
   while season.day < 28 {
     expect not prompt(season, 0).contains("WARNING")
@@ -47,7 +47,8 @@ test "a carrier is warned of the season's end in time, and loses late receipts" 
 
   expect prompt(season, 0).contains("you have 3 turns left, and the way home takes 2.")
   type_lines(edit season, "wait,wait,go j")
-  expect final_scores(season).contains("ann: 0 coins (receipts for 13 never reached the rim)\n")
+  expect final_scores(season, bots: Map())
+    .contains("ann: 0 coins (receipts for 13 never reached the rim)\n")
 }
 
 test "the fixed screens fit 80 columns" {
@@ -56,34 +57,35 @@ test "the fixed screens fit 80 columns" {
 }
 
 test "the prompt shows every store here, with its owner's price" {
-  var season = Game(["ann", "bob"])
+  var season = Game(["ann", "bob"], Rewards())
   type_lines(edit season, "go j,go j,store 4 at 3,store 2 at 9")
   expect prompt(season, 1).ends_with("  Stores here: 4 of ann's at 3, 2 of bob's at 9.\n")
 }
 
 test "the scores put the richest first, and mark whoever has gone" {
-  var season = Game(["ann", "bob", "cat"])
+  var season = Game(["ann", "bob", "cat"], Rewards())
   type_lines(edit season, "go j,go j,go j,wait,store 1 at 2,store 1 at 9,buy 1,wait,buy 1,wait")
   season.retire(2)
-  expect look(season).contains("\ncat      juniper    10      9         0  retired")
-  expect final_scores(season)
+  expect look(season, bots: Map()).contains("\ncat      juniper    10      9         0  retired")
+  expect final_scores(season, bots: Map())
     .ends_with("over.\n  cat (left): 9 coins\n  ann: -2 coins\n  bob: -7 coins\ncat wins!\n")
 
-  season = Game(["ann", "bob"])
+  season = Game(["ann", "bob"], Rewards())
   type_lines(edit season, "go j,go j,wait,store 1 at 2,buy 1")
-  expect final_scores(season).ends_with("over.\n  bob: 2 coins\n  ann: -2 coins\nbob wins!\n")
+  expect final_scores(season, bots: Map())
+    .ends_with("over.\n  bob: 2 coins\n  ann: -2 coins\nbob wins!\n")
 }
 
 test "the board counts receipts, and the oats in a deep store" {
-  var season = Game(["ann"])
+  var season = Game(["ann"], Rewards())
   type_lines(edit season, "pack j,go j,deliver,go s,go t,go d anyway,store 2 at 1")
-  screen = look(season)
+  screen = look(season, bots: Map())
   expect screen.contains("\nann      dunes     4      0         6  STRANDED")
   expect screen.ends_with("\nOats: 10 issued = 4 carried + 2 stored + 4 eaten.\n")
 }
 
 test "even the smallest receipt is reported when it's cashed, and its sack is offered no more" {
-  var season = Game(["ann", "bob"])
+  var season = Game(["ann", "bob"], Rewards())
   type_lines(edit season, "pack j,go j,pack j o,go j,deliver,wait,wait,deliver,wait,abandon o")
   expect type_lines(edit season, "go rim")
     .ends_with("bob cashes receipts for 4 coins, and has 4.\n")
@@ -94,14 +96,14 @@ test "even the smallest receipt is reported when it's cashed, and its sack is of
 test "the map and the board show what mail pays now" {
   expect map().contains("bottom             pays 60, or 70 if you're first\n")
 
-  var season = Game(["ann"])
+  var season = Game(["ann"], Rewards())
   type_lines(edit season, "pack j,go j,deliver")
-  expect look(season).contains("\njuniper       1     4")
-  expect look(season).contains("\noverlook      1     6")
+  expect look(season, bots: Map()).contains("\njuniper       1     4")
+  expect look(season, bots: Map()).contains("\noverlook      1     6")
 }
 
 test "the prompt says when the way home has no room for all the mail" {
-  var season = Game(["ann"])
+  var season = Game(["ann"], Rewards())
   type_lines(
     edit season,
     "go j,go s,go t,store 8 at 1,go d anyway,rescue,pack b d n e,go j,go s,go t",
@@ -117,7 +119,7 @@ test "the prompt says when the way home has no room for all the mail" {
 }
 
 test "of two ways home that are as short, the prompt shows the one that spares the mail" {
-  var season = Game(["ann"])
+  var season = Game(["ann"], Rewards())
   type_lines(
     edit season,
     "go o,store 2 at 1,go s,store 4 at 1,go j,go rim,pack m f e c t,go j,go s",
@@ -133,14 +135,14 @@ test "of two ways home that are as short, the prompt shows the one that spares t
 }
 
 test "a sack still has to go if every shortest way needs the room" {
-  var season = Game(["ann"])
+  var season = Game(["ann"], Rewards())
   type_lines(edit season, "go o,go s,store 4 at 1,go j,go rim,pack m f e c t,go j,go s")
   expect prompt(season, 0).starts_with("\nDay 8 of 30")
   expect prompt(season, 0).ends_with("It works if you abandon 1 sack.\n")
 }
 
 test "no sack has to go if leaving some feed for the way back makes room" {
-  var season = Game(["ann"])
+  var season = Game(["ann"], Rewards())
   type_lines(edit season, "go j,go m,store 1 at 1,go e,store 7 at 1,go n anyway,rescue")
   type_lines(edit season, "pack c t d b,go j,go m,store 2 at 1")
   expect prompt(season, 0).ends_with(
@@ -156,7 +158,7 @@ test "no sack has to go if leaving some feed for the way back makes room" {
 }
 
 test "a carrier one step from the rim is warned of a step that leaves no time to get back" {
-  var season = Game(["ann"])
+  var season = Game(["ann"], Rewards())
   type_lines(edit season, "go j,go m,go e,store 8 at 1,go n anyway,rescue")
   while season.day < 25 { type_lines(edit season, "wait") }
   type_lines(edit season, "pack j o m f,go j,deliver")
