@@ -23,11 +23,12 @@ pub data Carrier {
   place: Place = :rim,
   oats: Size = 0,
   sacks: List<Place> = [],  // where each sack on the mule is going
-  closed: List<Place> = [],  // places whose one sack has been delivered or abandoned
-  delivered: List<Place> = [],  // those of them whose sack was delivered
-  receipts: Int = 0,  // pay that becomes coins at the rim
+  // places whose one sack is gone for good
+  delivered_or_abandoned: List<Place> = [],
+  delivered: List<Place> = [],                             // those of them whose sack was delivered
+  receipts: Int = 0,                                       // pay that becomes coins at the rim
   stores: [Store; place_count] = [Store {}; place_count],  // one for each place, mostly empty
-  coins: Int = 0,  // negative for a debt
+  coins: Int = 0,                                          // negative for a debt
 }
 
 pub type Refusal =
@@ -69,7 +70,9 @@ pub type Canyon {
   claim every method except [deliver, travel, rescue] { keeps_receipts(old @carriers, @carriers) }
 
 spec fn Carrier.has_each_sack_once(self) -> Bool {
-  every at, place in @sacks { not @closed.has(place) and not @sacks[..at].has(place) }
+  every at, place in @sacks {
+    not @delivered_or_abandoned.has(place) and not @sacks[..at].has(place)
+  }
 }
 
 spec fn keeps_stores(before: [Carrier], after: [Carrier]) -> Bool {
@@ -159,7 +162,8 @@ pub fn Canyon.travel(edit self, seat: Seat, to: Place) {
   claim @feed() == (old self).feed()
   claim if succeeds {
     @carriers[seat].place == to
-      and (@carriers[seat].sacks, @carriers[seat].closed) == (was.sacks, was.closed)
+      and (@carriers[seat].sacks, @carriers[seat].delivered_or_abandoned)
+        == (was.sacks, was.delivered_or_abandoned)
       and @carriers[seat].stores == was.stores
   }
 
@@ -263,7 +267,7 @@ pub fn Canyon.buy(edit self, buyer: Seat, owner: Seat, amount: Amount) -> Int {
 // The carrier is at the rim, the sacks fit, and each is one that's still waiting there.
 pub spec fn Carrier.can_pack(self, sacks: [Place]) -> Bool {
   @place == :rim and sack_weight * sacks.size <= max_load and every at, place in sacks {
-    place != :rim and not @closed.has(place) and not sacks[..at].has(place)
+    place != :rim and not @delivered_or_abandoned.has(place) and not sacks[..at].has(place)
   }
 }
 
@@ -288,7 +292,7 @@ pub fn Canyon.pack(edit self, seat: Seat, sacks: [Place]) {
   if carrier.place != :rim { fail Refusal.below_rim }
   if sacks.size * sack_weight > max_load { fail Refusal.too_heavy(max_load) }
   for at, place in sacks {
-    if place == :rim or carrier.closed.has(place) or sacks[..at].has(place) {
+    if place == :rim or carrier.delivered_or_abandoned.has(place) or sacks[..at].has(place) {
       fail Refusal.no_mail_waiting(place)
     }
   }
@@ -308,7 +312,7 @@ pub fn Canyon.deliver(edit self, seat: Seat, is_first: Bool) -> Int {
   claim if succeeds {
     result == was.place.pay(is_first) + @rewards.at(was.place)
       and @carriers[seat].receipts == was.receipts + result
-      and @carriers[seat].closed == was.closed + [was.place]
+      and @carriers[seat].delivered_or_abandoned == was.delivered_or_abandoned + [was.place]
       and @carriers[seat].delivered == was.delivered + [was.place]
   }
 
@@ -330,7 +334,7 @@ pub fn Canyon.unload_sack(edit self, seat: Seat, address: Place) {
   claim succeeds == was.sacks.has(address)
   claim if succeeds {
     was.sacks.find(address) is some(at)
-      and @carriers[seat].closed == was.closed + [address]
+      and @carriers[seat].delivered_or_abandoned == was.delivered_or_abandoned + [address]
       and @carriers[seat].sacks == was.sacks.without(at)
   }
 
@@ -338,7 +342,7 @@ pub fn Canyon.unload_sack(edit self, seat: Seat, address: Place) {
 
   edit carrier = @carriers[seat]
   at = carrier.sacks.find(address) else fail Refusal.no_sack(address)
-  carrier.closed.push(carrier.sacks.remove(at))
+  carrier.delivered_or_abandoned.push(carrier.sacks.remove(at))
 }
 
 // The ranger tows a stranded mule to the rim. Its receipts are void, or a one-way trip would pay.

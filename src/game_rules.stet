@@ -139,8 +139,11 @@ pub spec fn has_moved(now: Carrier, was: Carrier, action: Action, pay: Int) -> B
       now.oats == was.oats + amount and is_same_mule(now, Carrier { ..was, oats: now.oats })
     }
     :abandon(address) => {
-      has_unloaded(now, was, address)
-        and is_same_mule(now, Carrier { ..was, sacks: now.sacks, closed: now.closed })
+      has_unloaded(now, was, address) and is_same_mule(now, Carrier {
+        ..was,
+        sacks: now.sacks,
+        delivered_or_abandoned: now.delivered_or_abandoned,
+      })
     }
     :go(place, _) => {
       receipts = if place == :rim { 0 } else { was.receipts }
@@ -165,7 +168,7 @@ pub spec fn has_moved(now: Carrier, was: Carrier, action: Action, pay: Int) -> B
 spec fn has_unloaded(now: Carrier, was: Carrier, address: Place) -> Bool {
   was.sacks.find(address) is some(at)
     and now.sacks == was.sacks.without(at)
-    and now.closed == was.closed + [address]
+    and now.delivered_or_abandoned == was.delivered_or_abandoned + [address]
 }
 
 // No mail reached this place on an earlier day.

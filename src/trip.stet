@@ -64,7 +64,7 @@ pub fn choose(season: Game, seat: Seat, may_pay: Bool) -> List<Action> {
 fn trip_for_first_goal(season: Game, seat: Seat, may_pay: Bool) -> Trip? {
   descent = first_descents[seat]
   goal = descent[descent.size - 1]
-  if season.canyon.carriers[seat].closed.has(goal) { return none }
+  if season.canyon.carriers[seat].delivered_or_abandoned.has(goal) { return none }
   best_trip(season, seat, may_pay, next => next.is_supply or next.descent == descent)
 }
 
@@ -84,11 +84,11 @@ fn best_trip(season: Game, seat: Seat, may_pay: Bool, is_candidate: fn(Trip) -> 
   }
 
   candidates = mail_trips.filter(is_candidate)
-  closed = season.canyon.carriers[seat].closed
+  carrier = season.canyon.carriers[seat]
   var best: Trip? = none, best_profit = 0, best_days = 1
   for (supply, before) in beginnings {
     for mail in candidates {
-      if closed.has(mail.end()) { continue }
+      if carrier.delivered_or_abandoned.has(mail.end()) { continue }
       if supply is some(first) and not mail.descent.has(first.end()) { continue }
       after = before.after(mail, season, seat) else continue
       if after.profit > before.profit and after.profit * best_days > best_profit * after.days {
@@ -103,7 +103,7 @@ fn best_trip(season: Game, seat: Seat, may_pay: Bool, is_candidate: fn(Trip) -> 
 fn Trip.end(self) -> Place { @descent[@descent.size - 1] }
 
 fn Trip.sacks(self, carrier: Carrier) -> List<Place> {
-  @descent.last_items(@sack_count).filter(place => not carrier.closed.has(place))
+  @descent.last_items(@sack_count).filter(place => not carrier.delivered_or_abandoned.has(place))
 }
 
 // The trip takes some mail, and a rival who has made the same deliveries so far is carrying just

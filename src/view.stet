@@ -104,9 +104,10 @@ pub fn prompt(season: Game, seat: Seat) -> Text {
   here = carrier.place
   var text = "\nDay {season.day} of {season_days}: your turn, {carrier.name}.\n"
   if here == :rim {
-    waiting = Place.all.filter(place => place != :rim and not carrier.closed.has(place))
+    waiting =
+      Place.all.filter(place => place != :rim and not carrier.delivered_or_abandoned.has(place))
     text.add("  At the rim with {mail(carrier.sacks)}. Pack your sacks, and go.\n")
-    sacks = if carrier.closed.is_empty() {
+    sacks = if carrier.delivered_or_abandoned.is_empty() {
       "one for every place"
     } else {
       waiting.map(place => place.name).join(" ")
