@@ -67,7 +67,7 @@ fn Lobby.post(edit self, edit tx: Tx, messages: [Message]) {
 
 // Posts the news of a change to the client's table between seasons. If that table has had too many,
 // this fails, which undoes the change.
-fn Lobby.post_change(edit self, edit tx: Tx, id: ClientId, messages: [Message]) {
+fn Lobby.post_or_undo_if_busy(edit self, edit tx: Tx, id: ClientId, messages: [Message]) {
   now = Clock.monotonic()
   edit allowance = @allowances.get_or_insert(@table_of(id), Bucket.full(table_pace, now))
   if allowance.try_take(table_pace, now) is :wait(_) {
@@ -87,14 +87,13 @@ pub fn Lobby.run(edit self, edit tx: Tx, id: ClientId, order: Command) {
   match order {
     :join(name, table_name) => @join(edit tx, id, name, table_name)
     :bot(name, temper) =>
-      @post_change(edit tx, id, @parties.at_to_edit(@table_of(id)).seat_bot(name, temper))
-    :dismiss(name) => @post_change(edit tx, id, @parties.at_to_edit(@table_of(id)).dismiss(name))
+      @post_or_undo_if_busy(edit tx, id, @party_to_edit(id).seat_bot(name, temper))
+    :dismiss(name) => @post_or_undo_if_busy(edit tx, id, @party_to_edit(id).dismiss(name))
     :reward(place, reward) =>
-      @post_change(edit tx, id, @parties.at_to_edit(@table_of(id)).set_reward(id, place, reward))
+      @post_or_undo_if_busy(edit tx, id, @party_to_edit(id).set_reward(id, place, reward))
     :leave => @leave(edit tx, id, @table_of(id))
-    :start => @post(edit tx, @parties.at_to_edit(@table_of(id)).start(Clock.monotonic()))
-    :act(action) =>
-      @post(edit tx, @parties.at_to_edit(@table_of(id)).act(id, action, Clock.monotonic()))
+    :start => @post(edit tx, @party_to_edit(id).start(Clock.monotonic()))
+    :act(action) => @post(edit tx, @party_to_edit(id).act(id, action, Clock.monotonic()))
     :look => @tell(edit tx, id, @parties.at(@table_of(id)).look())
     :map => @tell(edit tx, id, @map_for(id))
     :rules => @tell(edit tx, id, view.rules())
@@ -115,12 +114,16 @@ fn Lobby.table_of(self, id: ClientId) -> Text {
   @clients.at(id).table_name else fail Refused { text: "Sit down first, with: join NAME\n" }
 }
 
+fn Lobby.party_to_edit(edit self, id: ClientId) -> edit Party fails Refused {
+  @parties.at_to_edit(@table_of(id))
+}
+
 fn Lobby.join(edit self, edit tx: Tx, id: ClientId, name: Str, table_name: Str) {
   edit client = @clients.at_to_edit(id)
   if client.table_name is not none { fail Refused { text: "You already have a seat.\n" } }
   messages = @parties.get_or_insert(table_name, Party()).join(id, name)
   client.table_name = table_name
-  @post_change(edit tx, id, messages)
+  @post_or_undo_if_busy(edit tx, id, messages)
 }
 
 fn Lobby.leave(edit self, edit tx: Tx, id: ClientId, table_name: Str) {
