@@ -7,6 +7,9 @@ import ./trail { Place }
 
 const max_name_size = 16
 const default_table = "canyon"
+const amount_hint = "Give a number of oats from 1 to {max_load}."
+const price_hint = "Give a price from 1 to {max_price} coins an oat."
+const reward_hint = "Give a reward from 0 to {max_reward} coins."
 
 pub type Command =
   | join(name: Text, table_name: Text)
@@ -22,42 +25,57 @@ pub type Command =
   | quit
   | act(Action)
 
-// The hint never quotes the line, which could hold anything.
+// The hint quotes nothing of the line but a command's name, since the rest could hold anything.
 pub data NotUnderstood { hint: Text }
 
 pub fn parse(line: [u8]) -> Command {
   text = line.utf8_lossy().lower_ascii()
   words = text.words().list()
+  if words.first() is some(verb) and bare_command(verb) is some(order) {
+    if words.size > 1 { fail NotUnderstood { hint: "Try: {verb}" } }
+    return order
+  }
+
   match words {
     ["join", name] => :join(parse_name(name), default_table)
     ["join", name, table_name] => :join(parse_name(name), parse_name(table_name))
     ["bot", name] => :bot(parse_name(name), :fair)
     ["bot", name, "ruthless"] => :bot(parse_name(name), :ruthless)
     ["dismiss", name] => :dismiss(parse_name(name))
-    ["reward", place, coins] => :reward(parse_place(place), parse_reward(coins))
-    ["start"] => :start
-    ["leave"] => :leave
-    ["look"] => :look
-    ["map"] => :map
-    ["rules"] => :rules
-    ["help"] => :help
-    ["quit"] => :quit
+    ["reward", place, coins] =>
+      :reward(parse_place(place), parse_number(coins, Reward.of, reward_hint))
     else => :act(parse_action(words))
   }
+}
+
+// The commands that take no words.
+table bare_command(verb: Str) -> Command? {
+  "start"   => :start
+  "leave"   => :leave
+  "look"    => :look
+  "map"     => :map
+  "rules"   => :rules
+  "help"    => :help
+  "quit"    => :quit
+  "deliver" => :act(:deliver)
+  "rescue"  => :act(:rescue)
+  "wait"    => :act(:wait)
+  else      => none
 }
 
 fn parse_action(words: [Str]) -> Action {
   match words {
     ["pack", ..] => :pack(words[1..].map(word => parse_place(word)))
-    ["buy", amount] => :buy(parse_amount(amount), none)
-    ["buy", amount, "from", owner] => :buy(parse_amount(amount), parse_name(owner))
+    ["buy", amount] => :buy(parse_number(amount, Amount.of, amount_hint), none)
+    ["buy", amount, "from", owner] =>
+      :buy(parse_number(amount, Amount.of, amount_hint), parse_name(owner))
     ["abandon", place] => :abandon(parse_place(place))
     ["go", place] => :go(parse_place(place), false)
     ["go", place, "anyway"] => :go(parse_place(place), true)
-    ["deliver"] => :deliver
-    ["store", amount, "at", price] => :store(parse_amount(amount), parse_price(price))
-    ["rescue"] => :rescue
-    ["wait"] => :wait
+    ["store", amount, "at", price] => :store(
+      parse_number(amount, Amount.of, amount_hint),
+      parse_number(price, Price.of, price_hint),
+    )
     else => fail NotUnderstood { hint: usage(words.first() else "") }
   }
 }
@@ -71,16 +89,6 @@ table usage(verb: Str) -> Str {
   "abandon" => "Try: abandon PLACE"
   "go"      => "Try: go PLACE"
   "store"   => "Try: store OATS at PRICE"
-  "start"   => "Try: start"
-  "leave"   => "Try: leave"
-  "look"    => "Try: look"
-  "map"     => "Try: map"
-  "rules"   => "Try: rules"
-  "help"    => "Try: help"
-  "quit"    => "Try: quit"
-  "deliver" => "Try: deliver"
-  "rescue"  => "Try: rescue"
-  "wait"    => "Try: wait"
   else      => "That isn't a command. Try: help"
 }
 
@@ -98,17 +106,8 @@ fn parse_place(word: Str) -> Place {
     else fail NotUnderstood { hint: "There's no such place. Try: map" }
 }
 
-fn parse_amount(word: Str) -> Amount {
-  if word.to_int() is some(number) and Amount.of(number) is some(amount) { return amount }
-  fail NotUnderstood { hint: "Give a number of oats from 1 to {max_load}." }
-}
-
-fn parse_price(word: Str) -> Price {
-  if word.to_int() is some(number) and Price.of(number) is some(price) { return price }
-  fail NotUnderstood { hint: "Give a price from 1 to {max_price} coins an oat." }
-}
-
-fn parse_reward(word: Str) -> Reward {
-  if word.to_int() is some(number) and Reward.of(number) is some(reward) { return reward }
-  fail NotUnderstood { hint: "Give a reward from 0 to {max_reward} coins." }
+// `in_range` is the `of` of the number's type, such as `Price.of`.
+fn parse_number<T>(word: Str, in_range: fn(Int) -> T?, hint: Str) -> T {
+  number = word.to_int() else fail NotUnderstood { hint }
+  in_range(number) else fail NotUnderstood { hint }
 }
