@@ -22,10 +22,12 @@ pub data Carrier {
   name: Text,
   place: Place = :rim,
   oats: Size = 0,
-  sacks: List<Place> = [],  // where each sack on the mule is going
-  // places whose one sack is gone for good
-  delivered_or_abandoned: List<Place> = [],
-  delivered: List<Place> = [],                             // those of them whose sack was delivered
+
+  // A carrier has one sack for each place, so these list sacks by where they're going.
+  sacks: List<Place> = [],                   // those on the mule
+  delivered_or_abandoned: List<Place> = [],  // those that can't be packed again
+  delivered: List<Place> = [],
+
   receipts: Int = 0,                                       // pay that becomes coins at the rim
   stores: [Store; place_count] = [Store {}; place_count],  // one for each place, mostly empty
   coins: Int = 0,                                          // negative for a debt
