@@ -1,17 +1,32 @@
 # Oats for the Canyon
 
-Rival mail carriers lead mules down a canyon, and each mule eats from the same load that carries the mail. One load won't get you to the bottom and back, so you leave feed along the trail, where anyone may buy it. This is a TCP server for tables of one to six players, who may be people or bots.
+Oats for the Canyon is a game that you play by typing lines in a terminal. Rival mail carriers lead mules down a canyon, and each mule eats from the same load that carries the mail. One load won't get you to the bottom and back, so you leave feed along the trail, where anyone may buy it. This program is its TCP server, which hosts tables of one to six players, who may be people or bots.
 
-## Running it
+## A first game
+
+Build the server and start it:
 
     stet build
     tmp/main --listen 127.0.0.1:9000
 
-Connect with any line-by-line client, such as `nc 127.0.0.1 9000`. Type `join NAME`, or `join NAME TABLE` for a table of your own, and `start` once everyone is seated. `help` lists the commands. Games are kept only in memory.
+In another terminal, connect with any line-by-line client, such as `nc 127.0.0.1 9000`. Then type or paste these lines, which carry one sack down a step and bring the pay home:
 
-There are no accounts or passwords. One person with two seats can hand themselves coins, and anyone who knows a table's name can sit at it or pester it. So friends should choose a table name of their own.
+    join ann
+    start
+    pack juniper
+    go juniper
+    deliver
+    go rim
 
-So that nobody can be flooded out of their seat, a table takes at most 120 changes at once between seasons, and then 30 a second, from all connections together. A change is a `join`, `bot`, `dismiss` or `reward`. One too many does nothing, and only its typist is told: `That table is busy. Try again in a moment.` This limit holds back no other command, and no other table.
+The server shows you the map, and a prompt for each day. Between the prompts, it tells you what happened:
+
+    ann packs mail for juniper, leaving room for 10 oats.
+    ann goes down to juniper, with 9 oats left.
+    ann brings the season's first mail to juniper: a receipt for 6 coins.
+    ann climbs to rim, with 7 oats left.
+    ann cashes receipts for 6 coins, and has 6.
+
+You have 27 days left to earn more. `help` lists the commands, `rules` explains the game, and `quit` hangs up.
 
 ## Playing
 
@@ -37,7 +52,7 @@ So that nobody can be flooded out of their seat, a table takes at most 120 chang
 - If you leave or lose your connection, you can't return to that season. But your stores still pay you, and you can still win.
 - If you're stranded, `wait` for someone to leave feed, or call for a `rescue`, which costs 5 coins and your receipts.
 
-To try it alone, paste these lines. They stock the spring, and then use that feed to earn 70 coins at the bottom.
+To try a deep trip alone, quit any game that you're in, connect again and paste these lines. They stock the spring, and then use that feed to earn 70 coins at the bottom.
 
     join ann
     start
@@ -91,9 +106,17 @@ A bot is a carrier that the server plays. To start a season against one, type:
 - A *ruthless* bot also buys from anyone when that suits its trip. If one purchase would strand a rival for less than their receipts, it begins its turn with the cheapest such purchase.
 - A bot never strands itself or leaves itself too few days, but your purchase can. It then gets home on anyone's feed if it can, abandoning sacks as needed. If it's stranded, it waits three turns and calls for a tow on the fourth, unless that's after day 25.
 
+## Playing with friends
+
+Each of you connects and types `join NAME TABLE`, with the same name for the table. A plain `join NAME` sits you at a table that everyone shares. Anyone can type `start` once you're all seated. Games are kept only in memory, so they end when the server stops.
+
+There are no accounts or passwords. One person with two seats can hand themselves coins, and anyone who knows a table's name can sit at it or pester it. So friends should choose a table name of their own.
+
+So that nobody can be flooded out of their seat, a table takes at most 120 changes at once between seasons, and then 30 a second, from all connections together. A change is a `join`, `bot`, `dismiss` or `reward`. One too many does nothing, and only its typist is told: `That table is busy. Try again in a moment.` This limit holds back no other command, and no other table.
+
 ## What's proved
 
-These hold for every call that returns.
+`stet prove` shows that the code follows these rules in every possible game, for every call that returns.
 
 **Oats and mail**
 - Every oat issued is carried, stored or eaten, and no mule exceeds its load, counting oats and mail.
@@ -138,22 +161,16 @@ These hold for every call that returns.
 - A stranded bot stays where it is for three turns in a row, and is towed on the fourth, unless that's after day 25.
 - A table never forgets or alters what a bot remembers: its temper, its trip and its count of stranded turns. The bot begins each turn with just what its last one left, whatever anyone has done at the table in between.
 
-### Where the proofs stop
+## What's only tested
 
-They cover one table, from a command that has been understood to its effect on the game. They take the map, the pay and numbers such as the load of 12 from the code, and tests hold those to this page.
+The proofs cover one table, from a command that has been understood to its effect on the game. They take the map, the pay and numbers such as the load of 12 from the code, and tests hold those to this page. The rest is only tested, by `stet test --scripts`.
 
-The rest is only tested:
-- parsing, so that the price or reward you type is the one that the game is given
-- the wording of news, prompts, the map, the board and the scores, and the names and figures in them
-- warning again when a shortfall changes, and the warnings of the season's end
-- joining and starting, who hears what, and giving up a seat when a connection ends
-- that the table hears of every line that isn't blank, and is told who is away or back
-- that only someone seated can set a reward, and that rewards go with their table
-- what bots earn, that rewards sway their trips, that they don't pack a rival's sacks, that no two fair bots make all the same deliveries on the same days, and that five of them move in under half a second
-- that the clocks are checked every second, and the limits on a connection
-- the limit on a table's changes, that a change which it refuses is undone, and that it keeps strangers from flooding out someone who reads at 1 Mbit/s
-- that the prompt says how much to buy, when buying all that fits would spoil the way home
-- that typing the purchases and steps of the way home gets you there, with no more sacks abandoned than need be. The proof uses a simpler model of a mule
+- **Typing.** Tests check that the price or reward you type is the one that the game is given, and that your table hears of every line that isn't blank.
+- **What you read.** Tests check the wording of the news, prompts, map, board and scores, and the names and figures in them. They check that you're warned again when a shortfall changes, and that you're warned of the season's end.
+- **Following the way home.** Its proof uses a simpler model of a mule. So tests type its purchases and steps, and check that they get you home with no more sacks abandoned than need be. They also check that the prompt says how much to buy, when buying all that fits would spoil the way.
+- **Tables.** Tests cover joining and starting, who hears what, being told who is away or back, and giving up a seat when a connection ends. They check that only someone seated can set a reward, and that rewards go with their table.
+- **Bots' choices.** Tests check what bots earn, that rewards sway their trips, that they don't pack a rival's sacks, and that no two fair bots make all the same deliveries on the same days. They check how a ruthless bot chooses between purchases of equal cost, and that five bots move in under half a second.
+- **Clocks and limits.** Tests show that the clocks are checked every second, and that the limits on a connection and on a table's changes hold. They check that a change which is refused is undone, and that strangers can't flood out someone who reads at 1 Mbit/s.
 
 How a bot plays is proved one turn at a time, and so is that its table carries its memory from each turn to the next. That the server keeps each table from one line to the next is only tested, and one of those tests counts a stranded bot's three turns and its tow.
 
@@ -176,3 +193,7 @@ It isn't proved that a call ends or doesn't panic. Indexes and arithmetic that a
 | party/ | a file for each of a table's jobs (seating, rewards, turns, clock, away and bots), and the rules that they're proved to follow (turn_rules and bot_rules) |
 | lobby | all tables, the limit on their changes, and outboxes |
 | talk, main | one connection, and the listener |
+| scenes/ | tests that run the whole server on a simulated network and clock, with a file for each subject |
+| main.tests, helpers.tests | the helpers that those scenes share, and those that any test can use |
+
+Each other .tests file tests the module that it's named for. Outside src/, test/run.stet plays on the built server, and proofs/ keeps the proofs that took a long search.

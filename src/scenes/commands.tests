@@ -19,6 +19,20 @@ test "a visitor can read the rules and the commands" with scenarios {
   })
 }
 
+test "the first game in README.md goes as it's shown there" with scenarios {
+  with_server(() => {
+    heard = send("ann", "join ann\nstart\npack juniper\ngo juniper\ndeliver\ngo rim\n")
+    expect heard.lines().filter(line => line.starts_with("ann "))[1..].join("\n") == """
+      ann packs mail for juniper, leaving room for 10 oats.
+      ann goes down to juniper, with 9 oats left.
+      ann brings the season's first mail to juniper: a receipt for 6 coins.
+      ann climbs to rim, with 7 oats left.
+      ann cashes receipts for 6 coins, and has 6.
+      """
+    expect heard.contains("Day 4 of 30: your turn, ann.")
+  })
+}
+
 test "a mistake gets a hint, and only quitting or a huge line hangs up" with scenarios {
   with_server(() => {
     expect receive("ann").starts_with("OATS FOR THE CANYON\n")
